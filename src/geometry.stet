@@ -1,0 +1,80 @@
+// Where a placement puts its symbol. Lengths are whole millimeters, x runs to the right and y runs
+// up.
+
+// How many quarter turns, counterclockwise.
+pub type Turns = Int where 0 <= it <= 3
+
+// Mirrors a symbol left to right, then turns it about its origin, and then shifts it to (x, y).
+pub data Pose { x: Int = 0, y: Int = 0, turns: Turns = 0, is_mirrored: Bool = false }
+
+// A Pose for proofs, whose numbers have no limit.
+pub spec data Frame { x: Int, y: Int, turns: Int, is_mirrored: Bool }
+
+pub spec data Point { x: Int, y: Int }
+
+pub spec fn Pose.frame(self) -> Frame {
+  Frame { x: @x, y: @y, turns: @turns, is_mirrored: @is_mirrored }
+}
+
+// Where a point of the symbol ends up. This is what a pose means.
+pub spec fn Frame.moved(self, point: Point) -> Point {
+  x = if @is_mirrored { -point.x } else { point.x }
+  match @turns {
+    0 => Point { x: @x + x, y: @y + point.y }
+    1 => Point { x: @x - point.y, y: @y + x }
+    2 => Point { x: @x - x, y: @y - point.y }
+    else => Point { x: @x + point.y, y: @y - x }
+  }
+}
+
+// The frame of a part that has the frame `inner` within a symbol that has this one.
+pub spec fn Frame.around(self, inner: Frame) -> Frame {
+  origin = @moved(Point { x: inner.x, y: inner.y })
+  Frame {
+    x: origin.x,
+    y: origin.y,
+    turns: (@turns + if @is_mirrored { 4 - inner.turns } else { inner.turns }).floor_mod(4),
+    is_mirrored: @is_mirrored != inner.is_mirrored,
+  }
+}
+
+// Returns the one pose that does what `inner` and then this one do, or none if its position doesn't
+// fit in an Int.
+pub fn Pose.around(self, inner: Pose) -> Pose? {
+  spec exact = @frame().around(inner.frame())
+  claim if result is some(pose) { pose.frame() == exact }
+  claim (result is not none) == (fits(exact.x) and fits(exact.y))
+
+  // Every point of the part lands where it would by the two steps.
+  claim if result is some(pose) {
+    every point: Point {
+      pose.frame().moved(point) == @frame().moved(inner.frame().moved(point))
+    }
+  }
+
+  across = if @is_mirrored { -i128(inner.x) } else { i128(inner.x) }
+  up = i128(inner.y)
+  (dx, dy) = match @turns {
+    0 => (across, up)
+    1 => (-up, across)
+    2 => (-across, -up)
+    else => (up, -across)
+  }
+
+  // A mirror reverses the direction of the turns inside it.
+  inner_turns = if @is_mirrored { 4 - inner.turns } else { inner.turns }
+  Pose {
+    x: try Int.of(dx + @x),
+    y: try Int.of(dy + @y),
+    turns: (@turns + inner_turns) % 4,
+    is_mirrored: @is_mirrored != inner.is_mirrored,
+  }
+}
+
+spec fn fits(number: Int) -> Bool { Int.min_value() <= number <= Int.max_value() }
+
+// Three nested frames give the same result whichever two are combined first.
+pub proof fn regroup(outer: Frame, middle: Frame, inner: Frame) {
+  require 0 <= outer.turns <= 3, 0 <= middle.turns <= 3, 0 <= inner.turns <= 3
+  claim outer.around(middle).around(inner) == outer.around(middle.around(inner))
+}
