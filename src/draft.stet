@@ -1,0 +1,75 @@
+// Checks a plan that comes from outside. Text and binary files both come through here.
+import graph
+import ./plan { Name, Placement, Plan, Symbol, Visibility, renumbered }
+
+// A plan that hasn't been checked, and whose symbols may be in any order.
+pub data Draft { layers: Map<Name, Visibility>, symbols: List<Symbol>, placements: List<Placement> }
+
+pub type Flaw =
+  | missing_symbol
+  | missing_layer(Name)
+  | repeated_name(Name)
+  | contains_itself(List<Name>)  // Each of these contains the next, and the last is the first.
+
+pub Flaw is Shown {
+  fn text(self) -> Text {
+    match self {
+      :missing_symbol => "it places a symbol that it doesn't define"
+      :missing_layer(name) => "it uses the layer '{name}', which it doesn't define"
+      :repeated_name(name) => "it has two symbols named '{name}'"
+      :contains_itself(chain) => "the symbol '{chain[0]}' contains itself: {chain.join(" > ")}"
+    }
+  }
+}
+
+pub fn Draft.to_plan(take self) -> Plan {
+  @check_references(@placements)
+  for symbol in @symbols { @check_references(symbol.body.parts()) }
+  if not is_in_order(@symbols) { @put_in_order() }
+  check_names(@symbols)
+
+  is_sound = is_in_order(@symbols) and @placements.all(each => each.symbol < @symbols.size)
+  if not is_sound { panic("the symbols have been put in order") }
+  Plan.new(@layers, @symbols, @placements)
+}
+
+fn Draft.check_references(self, placements: [Placement]) {
+  for placement in placements {
+    if placement.symbol >= @symbols.size { fail Flaw.missing_symbol }
+    for layer in placement.layers {
+      if not @layers.has(layer) { fail Flaw.missing_layer(layer) }
+    }
+  }
+}
+
+fn check_names(symbols: [Symbol]) {
+  claim if succeeds { plan.has_distinct_names(symbols) }
+
+  var seen = Set<Name>()
+  for symbol in symbols {
+    if not seen.add(symbol.name) { fail Flaw.repeated_name(symbol.name) }
+  }
+}
+
+fn is_in_order(symbols: [Symbol]) -> Bool {
+  claim result == plan.is_ordered(symbols)
+
+  every id in 0..symbols.size { symbols[id].body.parts().all(part => part.symbol < id) }
+}
+
+// Moves each symbol after those that it's made of, or fails if one contains itself.
+fn Draft.put_in_order(edit self) {
+  contents = graph.Graph.of(@symbols, (edges, symbol) => {
+    for part in symbol.body.parts() { edges.add(part.symbol) }
+  })
+
+  order = contents.reverse_toposort() catch cycle {
+    chain = cycle.nodes + [cycle.nodes[0]]
+    fail Flaw.contains_itself(chain.map(id => @symbols[id].name))
+  }
+
+  var new_ids = List<Size?>.filled(@symbols.size, none)
+  for new_id, id in order { new_ids[id] = new_id }
+  @symbols = order.map(id => Symbol { ..@symbols[id], body: @symbols[id].body.renumbered(new_ids) })
+  @placements = renumbered(@placements, new_ids)
+}

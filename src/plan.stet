@@ -1,0 +1,98 @@
+// What a plan is made of, and the rules that every plan keeps.
+import ./geometry { Pose }
+
+pub type Name = Text where is_name(it), "can't be blank or hold control characters"
+
+fn is_name(text: Str) -> Bool {
+  not text.is_blank() and not text.char_list().any(c => c < ' ' or c.is_unsafe_to_print())
+}
+
+// In millimeters.
+pub type Length = Int where it > 0
+
+pub type Shape = rectangle(width: Length, depth: Length) | round(diameter: Length)
+
+// A kind of furniture. The crew's count goes by these, so renaming a symbol never changes it.
+pub data Piece { description: Name, shape: Shape }
+
+pub type Visibility = shown | hidden
+
+// The layers that a placement is on. It can be on several, because a part that's broken out of a
+// placement has to stay on that placement's layers as well as its own.
+pub type Layers = List<Name> where every i in 1..it.size { it[i - 1] < it[i] }
+
+pub fn layers_of(take names: List<Name>) -> Layers {
+  names.sort()
+  names.dedup()
+  names
+}
+
+// `symbol` is a position in the plan's list of symbols.
+pub data Placement { symbol: Size, pose: Pose = Pose {}, layers: Layers = [] }
+
+pub type Body = furniture(Piece) | group(List<Placement>)
+
+pub data Symbol { name: Name, body: Body }
+
+pub fn Body.parts(self) -> [Placement] {
+  match self {
+    :furniture(_) => []
+    :group(parts) => parts
+  }
+}
+
+// Returns the same body for another list of symbols, in which symbol `i` is at `new_ids[i]`.
+pub fn Body.renumbered(self, new_ids: [Size?]) -> Body {
+  match self {
+    :furniture(piece) => :furniture(piece)
+    :group(parts) => :group(renumbered(parts, new_ids))
+  }
+}
+
+pub fn renumbered(placements: [Placement], new_ids: [Size?]) -> List<Placement> {
+  placements.map(placement => Placement {
+    ..placement,
+    symbol: new_ids[placement.symbol] else panic("a placed symbol has been given a new id"),
+  })
+}
+
+pub type Plan {
+  pub readonly layers: Map<Name, Visibility>,
+  pub readonly symbols: List<Symbol>,
+  pub readonly placements: List<Placement>,
+}
+  claim is_ordered(@symbols)
+  claim has_distinct_names(@symbols)
+  claim only_places(@placements, @symbols.size)
+
+pub Plan is Equal
+
+// Each symbol is made of earlier ones, so none contains itself, however indirectly.
+pub spec fn is_ordered(symbols: [Symbol]) -> Bool {
+  every id in 0..symbols.size {
+    if symbols[id].body is :group(parts) { only_places(parts, id) }
+  }
+}
+
+pub spec fn has_distinct_names(symbols: [Symbol]) -> Bool {
+  every i in 0..symbols.size {
+    every j in 0..i { symbols[i].name != symbols[j].name }
+  }
+}
+
+// Whether these place nothing but the first `count` symbols.
+pub spec fn only_places(placements: [Placement], count: Int) -> Bool {
+  every placement in placements { placement.symbol < count }
+}
+
+pub fn Plan.new(
+  take layers: Map<Name, Visibility>,
+  take symbols: List<Symbol>,
+  take placements: List<Placement>,
+) -> Plan {
+  proved require is_ordered(symbols)
+  proved require has_distinct_names(symbols)
+  proved require only_places(placements, symbols.size)
+
+  Plan { layers, symbols, placements }
+}
