@@ -1,0 +1,45 @@
+import ./model
+import ./source
+
+const chair = Piece { description: "chair", shape: :rectangle(450, 450) }
+
+fn chairs_in(lines: Str) -> Int {
+  furniture(source.parse("furniture chair 450x450\n{lines}")).get(chair) else 0
+}
+
+// Defines s0 as a chair, and each later symbol as two of the one before.
+fn doublings(levels: Int) -> Text {
+  var text = "symbol s0\nplace chair\nend\n"
+  for level in 1..=levels {
+    text.add("symbol s{level}\nplace s{level - 1}\nplace s{level - 1}\nend\n")
+  }
+
+  text
+}
+
+test "nested placements multiply, and what's only defined isn't counted" {
+  expect chairs_in("{doublings(3)}place s3\nplace s1\nplace chair") == 11
+  expect furniture(source.parse("furniture chair 450x450")).is_empty()
+}
+
+test "a hidden layer hides all that's inside it, at any depth" {
+  lines = "layer off hidden\nlayer on\nsymbol pair\nplace chair on on\nplace chair on off\nend\n"
+  expect chairs_in("{lines}place pair") == 1
+  expect chairs_in("{lines}place pair on on") == 1
+  expect chairs_in("{lines}place pair on off") == 0
+  expect chairs_in("{lines}place pair on on on off") == 0
+}
+
+test "two symbols for the same piece are counted together" {
+  expect chairs_in("furniture seat 450x450 chair\nplace seat\nplace chair") == 2
+}
+
+test "a huge count is exact, and one that's too large is refused" {
+  expect chairs_in("{doublings(70)}place s62") == 1 << 62
+  expect chairs_in("{doublings(70)}place s63") fails TooMany {}
+}
+
+test "the count agrees with visiting every piece" (recipe: model.Recipe) {
+  floor = recipe.plan()
+  expect furniture(floor) == model.counts(floor)
+}

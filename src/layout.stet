@@ -1,0 +1,118 @@
+// What a plan puts on the floor. This is the meaning that the claims of each command speak of, and
+// none of it is built into the program.
+import ./geometry { Frame }
+import ./plan { Name, Piece, Placement, Plan, Symbol, Visibility }
+
+// A question about the floor: with the layers set like this, how many of this piece stand at this
+// spot, turned and mirrored this way? With no spot, it asks how many stand anywhere.
+pub spec data Search { piece: Piece, layers: Map<Name, Visibility>, spot: Frame? }
+
+pub spec fn origin() -> Frame { Frame { x: 0, y: 0, turns: 0, is_mirrored: false } }
+
+pub spec fn found_on_floor(floor: Plan, search: Search) -> Int {
+  found_among(floor.symbols, floor.placements, origin(), search)
+}
+
+pub spec fn found_among(
+  symbols: [Symbol],
+  placements: [Placement],
+  frame: Frame,
+  search: Search,
+) -> Int {
+  placements.sum(placement => found_at(symbols, placement, frame, search))
+}
+
+pub spec fn found_at(symbols: [Symbol], placement: Placement, frame: Frame, search: Search) -> Int {
+  if is_visible(placement.layers, search.layers) {
+    found_in(symbols, placement.symbol, frame.around(placement.pose.frame()), search)
+  } else {
+    0
+  }
+}
+
+// The answer for one symbol that stands at `frame`.
+pub spec fn found_in(symbols: [Symbol], id: Int, frame: Frame, search: Search) -> Int {
+  decreases symbols.size
+
+  if not 0 <= id < symbols.size { return 0 }
+  match symbols[id].body {
+    :furniture(piece) => if piece == search.piece
+        and (search.spot is none or search.spot == frame) {
+      1
+    } else {
+      0
+    }
+    :group(parts) => parts.sum(part => {
+      if is_visible(part.layers, search.layers) {
+        found_in(symbols[..id], part.symbol, frame.around(part.pose.frame()), search)
+      } else {
+        0
+      }
+    })
+  }
+}
+
+pub spec fn is_visible(layers: [Name], settings: Map<Name, Visibility>) -> Bool {
+  every layer in layers { settings.get(layer) != Visibility.hidden }
+}
+
+// A symbol's meaning doesn't depend on the symbols that come after it.
+pub proof fn later_symbols_are_ignored(
+  shorter: [Symbol],
+  longer: [Symbol],
+  id: Int,
+  frame: Frame,
+  search: Search,
+) {
+  require shorter.is_prefix_of(longer), id < shorter.size
+  claim found_in(shorter, id, frame, search) == found_in(longer, id, frame, search)
+
+  prove if id >= 0 { shorter[..id] == longer[..id] }
+}
+
+// A group holds what its parts hold.
+pub proof fn open_group(
+  symbols: [Symbol],
+  id: Int,
+  parts: [Placement],
+  frame: Frame,
+  search: Search,
+) {
+  require 0 <= id < symbols.size, symbols[id].body is :group(own) and own == parts
+  require plan.only_places(parts, id)
+  claim found_in(symbols, id, frame, search) == found_among(symbols, parts, frame, search)
+
+  prove every part in parts {
+    found_at(symbols[..id], part, frame, search) == found_at(symbols, part, frame, search)
+  } by {
+    later_symbols_are_ignored(
+      symbols[..id],
+      symbols,
+      part.symbol,
+      frame.around(part.pose.frame()),
+      search,
+    )
+  }
+}
+
+// How many pieces a symbol holds doesn't depend on where it stands.
+pub proof fn anywhere(symbols: [Symbol], id: Int, frame: Frame, other: Frame, search: Search) {
+  require search.spot is none
+  claim found_in(symbols, id, frame, search) == found_in(symbols, id, other, search)
+  decreases symbols.size
+
+  if 0 <= id < symbols.size and symbols[id].body is :group(parts) {
+    prove every part in parts {
+      found_in(symbols[..id], part.symbol, frame.around(part.pose.frame()), search)
+        == found_in(symbols[..id], part.symbol, other.around(part.pose.frame()), search)
+    } by {
+      anywhere(
+        symbols[..id],
+        part.symbol,
+        frame.around(part.pose.frame()),
+        other.around(part.pose.frame()),
+        search,
+      )
+    }
+  }
+}
