@@ -1,9 +1,12 @@
 // Checks a plan that comes from outside. Text and binary files both come through here.
+import bytes { Bytes }
 import graph
 import ./plan { Name, Placement, Plan, Symbol, Visibility, renumbered }
 
 // A plan that hasn't been checked, and whose symbols may be in any order.
 pub data Draft { layers: Map<Name, Visibility>, symbols: List<Symbol>, placements: List<Placement> }
+
+pub Draft is Bytes { is_saved = true }
 
 pub type Flaw =
   | missing_symbol

@@ -1,0 +1,39 @@
+// The binary file: a signature, the plan in Stet's byte format, and a CRC-32 of both.
+import bytes
+import crc
+import ./draft { Draft }
+import ./plan { Plan }
+
+const signature: [u8] = "VENUEFP1"
+const checksum_size = 4
+
+pub type Unreadable = not_a_plan | damaged
+
+pub Unreadable is Shown {
+  fn text(self) -> Text {
+    match self {
+      :not_a_plan => "it isn't a floor plan file"
+      :damaged => "it's damaged"
+    }
+  }
+}
+
+pub fn has_signature(file: [u8]) -> Bool { file.starts_with(signature) }
+
+pub fn encode(floor: Plan) -> List<u8> {
+  encode_draft(Draft { layers: floor.layers, symbols: floor.symbols, placements: floor.placements })
+}
+
+fn encode_draft(contents: Draft) -> List<u8> {
+  var file = concat([signature, bytes.encode(contents)])
+  file.put_le32(crc.crc32(0, file))
+  file
+}
+
+pub fn decode(file: [u8]) -> Plan {
+  if not has_signature(file) { fail Unreadable.not_a_plan }
+  end = file.size - checksum_size
+  if end < signature.size or file.le32(end) != crc.crc32(0, file[..end]) { fail Unreadable.damaged }
+  contents = bytes.try_decode<Draft>(file[signature.size..end]) else fail Unreadable.damaged
+  contents.to_plan()
+}
