@@ -1,0 +1,83 @@
+// These run the real main on a simulated machine.
+import server/scenarios {
+  CommandResult, check_all_or_nothing, read_file, read_file_bytes, run_command, start_command,
+  write_file,
+}
+
+const hall = """
+  layer rain hidden
+  furniture chair 450x450 'Gold chair'
+  furniture tent 6000x6000 Tent
+  symbol pair
+    place chair at -300,0
+    place chair at 300,0 mirror
+  end
+  place pair at 1000,2000 turn 90
+  place tent on rain
+  """
+
+const hall_sheet = """
+  Count  Furniture   Size
+      2  Gold chair  450 x 450 mm
+  Hidden layers, not counted: rain
+
+  """
+
+// Runs the scene on a machine that has hall.txt, and the plan `hall` that's built from it.
+fn with_hall(scene: fn()) {
+  files: [(Str, [u8])] = [("hall.txt", hall)]
+  scenarios.run(main, autostart: false, files: files, () => {
+    expect run_command("build hall.txt -o hall") == CommandResult { stdout: hall_sheet }
+    scene()
+  })
+}
+
+fn refusal(message: Str) -> CommandResult {
+  CommandResult { exit_code: 1, stderr: "floorplan: {message}\n" }
+}
+
+test "a plan that was built can be counted" with scenarios {
+  with_hall(() => expect run_command("count hall") == CommandResult { stdout: hall_sheet })
+}
+
+test "bad input is refused, and the output is left as it was" with scenarios {
+  with_hall(() => {
+    before = read_file_bytes("hall")
+    write_file("loop.txt", "symbol a\nplace b\nend\nsymbol b\nplace a\nend")
+    write_file("typo.txt", "\nplace chiar")
+    write_file("torn", "VENUEFP1 and no more")
+    expect run_command("build loop.txt -o hall")
+      == refusal("loop.txt: the symbol 'a' contains itself: a > b > a")
+    expect run_command("build typo.txt -o new")
+      == refusal("typo.txt: line 2: there's no symbol named 'chiar'")
+    expect run_command("build none -o hall") == refusal("none: no such file or folder")
+    expect run_command("count hall.txt") == refusal("hall.txt: it isn't a floor plan file")
+    expect run_command("count torn") == refusal("torn: it's damaged")
+    expect run_command("build hall.txt").exit_code == 2
+    expect read_file_bytes("hall") == before and read_file_bytes("new") is none
+  })
+}
+
+test "only a plan is ever replaced" with scenarios {
+  with_hall(() => {
+    expect run_command("build hall.txt -o hall.txt")
+      == refusal("hall.txt: it isn't a floor plan file, so it won't be replaced")
+    expect read_file("hall.txt") == hall
+  })
+}
+
+test "a count that's lost after the plan was saved has its own exit code" with scenarios {
+  with_hall(() => {
+    process = start_command("build hall.txt -o new")
+    process.close_output()
+    expect process.wait_for_exit(1m) == 3
+    expect read_file_bytes("new") == read_file_bytes("hall")
+  })
+}
+
+test "whatever fails, the saved plan is the old one or the new one" with scenarios {
+  with_hall(() => {
+    write_file("other.txt", "furniture stool round 300\nplace stool")
+    check_all_or_nothing("build other.txt -o hall")
+  })
+}
