@@ -2,6 +2,7 @@
 import cli
 import io
 import system
+import ./listing
 import ./plan { Plan }
 import ./plan_file
 import ./sheet
@@ -11,6 +12,7 @@ import ./source
 type Command =
   | build(text: cli.File, Output)  // make a plan from its description in text
   | count(plan: cli.File)          // print a plan's furniture count
+  | show(plan: cli.File)           // print a plan as text, with the numbers of its placements
 
 data Output {
   out: cli.File,  // where to save the new plan
@@ -37,6 +39,7 @@ fn main() -> u8 {
 fn run(command: Command) {
   match command {
     :build(text, output) => save(output.out, () => build(text))
+    :show(file) => print(listing.text(load(file)))
     :count(file) => print(count_sheet(load(file)))
   }
 }

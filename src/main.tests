@@ -40,6 +40,23 @@ test "a plan that was built can be counted" with scenarios {
   with_hall(() => expect run_command("count hall") == CommandResult { stdout: hall_sheet })
 }
 
+test "show prints the plan, and numbers its placements" with scenarios {
+  with_hall(
+    () => expect run_command("show hall").stdout == """
+      layer rain hidden
+      furniture chair 450x450 'Gold chair'
+      furniture tent 6000x6000 Tent
+      symbol pair
+        place chair at -300,0
+        place chair at 300,0 mirror
+      end
+      place pair at 1000,2000 turn 90  # 1
+      place tent at 0,0 on rain  # 2
+
+      """
+  )
+}
+
 test "bad input is refused, and the output is left as it was" with scenarios {
   with_hall(() => {
     before = read_file_bytes("hall")
