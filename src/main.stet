@@ -2,6 +2,7 @@
 import cli
 import io
 import system
+import ./explode
 import ./listing
 import ./plan { Plan }
 import ./plan_file
@@ -11,8 +12,9 @@ import ./source
 // Builds and merges venue floor plans, and counts their furniture for the setup crew.
 type Command =
   | build(text: cli.File, Output)  // make a plan from its description in text
-  | count(plan: cli.File)          // print a plan's furniture count
-  | show(plan: cli.File)           // print a plan as text, with the numbers of its placements
+  | explode(plan: cli.File, number: Int, Output)  // break a placement into its parts
+  | count(plan: cli.File)  // print a plan's furniture count
+  | show(plan: cli.File)  // print a plan as text, with the numbers of its placements
 
 data Output {
   out: cli.File,  // where to save the new plan
@@ -39,6 +41,10 @@ fn main() -> u8 {
 fn run(command: Command) {
   match command {
     :build(text, output) => save(output.out, () => build(text))
+    :explode(file, number, output) => save(output.out, () => {
+      floor = load(file)
+      explode.explode(floor, number) catch e { fail failure_in(file, "{e}") }
+    })
     :show(file) => print(listing.text(load(file)))
     :count(file) => print(count_sheet(load(file)))
   }
