@@ -6,6 +6,7 @@ import ./explode
 import ./listing
 import ./plan { Plan }
 import ./plan_file
+import ./purge
 import ./sheet
 import ./source
 
@@ -13,6 +14,7 @@ import ./source
 type Command =
   | build(text: cli.File, Output)  // make a plan from its description in text
   | explode(plan: cli.File, number: Int, Output)  // break a placement into its parts
+  | purge(plan: cli.File, Output)  // remove unused symbols and layers
   | count(plan: cli.File)  // print a plan's furniture count
   | show(plan: cli.File)  // print a plan as text, with the numbers of its placements
 
@@ -22,6 +24,9 @@ data Output {
 
 Command is cli.Cli
 Output is cli.Cli { out as "-o --out PLAN" }
+
+// A new plan, and what the user should know about how it was made.
+data Outcome { floor: Plan, notes: List<Text> = [] }
 
 data Failure { message: Text, exit_code: u8 = 1 }
 
@@ -40,10 +45,15 @@ fn main() -> u8 {
 
 fn run(command: Command) {
   match command {
-    :build(text, output) => save(output.out, () => build(text))
+    :build(text, output) => save(output.out, () => Outcome { floor: build(text) })
     :explode(file, number, output) => save(output.out, () => {
       floor = load(file)
-      explode.explode(floor, number) catch e { fail failure_in(file, "{e}") }
+      Outcome { floor: explode.explode(floor, number) catch e { fail failure_in(file, "{e}") } }
+    })
+    :purge(file, output) => save(output.out, () => {
+      before = load(file)
+      after = purge.purge(before)
+      Outcome { notes: purge.notes(before, after), floor: after }
     })
     :show(file) => print(listing.text(load(file)))
     :count(file) => print(count_sheet(load(file)))
@@ -70,19 +80,22 @@ fn print(text: Str) {
 
 // Saves the plan that `make` returns, and prints its count. `make` reads its inputs while this run
 // has its turn at `out`, so two runs that change one plan in place both take effect.
-fn save(out: cli.File, make: readonly fn() -> Plan fails Failure) {
-  var crew_sheet = ""
+fn save(out: cli.File, make: readonly fn() -> Outcome fails Failure) {
+  var crew_sheet = "", notes = List<Text>()
   io.update(out.path(), existing => {
     if existing is some(file) and not file.is_empty() and not plan_file.has_signature(file) {
       fail failure_in(out, "it isn't a floor plan file, so it won't be replaced")
     }
 
-    floor = make()
-    crew_sheet = count_sheet(floor)
-    plan_file.encode(floor)
+    outcome = make()
+    crew_sheet = count_sheet(outcome.floor)
+    notes = outcome.notes
+    plan_file.encode(outcome.floor)
   }) catch io.Error(e) {
     fail failure_in(out, "can't save it: {e.reason}")
   }
+
+  for note in notes { io.print_error(note) }
 
   // This has its own exit code, because running the command again might change the plan twice.
   io.write_stdout(crew_sheet) catch e {

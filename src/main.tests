@@ -73,6 +73,16 @@ test "explode saves the parts, and prints the same count" with scenarios {
   })
 }
 
+test "purge removes a symbol once nothing places it" with scenarios {
+  with_hall(() => {
+    expect run_command("purge hall -o hall") == CommandResult { stdout: hall_sheet }
+    expect run_command("explode hall 1 -o hall").exit_code == 0
+    expect run_command("purge hall -o hall")
+      == CommandResult { stdout: hall_sheet, stderr: "removed the symbol 'pair'\n" }
+    expect not run_command("show hall").stdout.contains("pair")
+  })
+}
+
 test "bad input is refused, and the output is left as it was" with scenarios {
   with_hall(() => {
     before = read_file_bytes("hall")

@@ -43,6 +43,8 @@ pub fn Body.parts(self) -> [Placement] {
 
 // Returns the same body for another list of symbols, in which symbol `i` is at `new_ids[i]`.
 pub fn Body.renumbered(self, new_ids: [Size?]) -> Body {
+  claim is_renumbered(self, new_ids, result)
+
   match self {
     :furniture(piece) => :furniture(piece)
     :group(parts) => :group(renumbered(parts, new_ids))
@@ -50,10 +52,28 @@ pub fn Body.renumbered(self, new_ids: [Size?]) -> Body {
 }
 
 pub fn renumbered(placements: [Placement], new_ids: [Size?]) -> List<Placement> {
+  claim are_renumbered(placements, new_ids, result)
+
   placements.map(placement => Placement {
     ..placement,
     symbol: new_ids[placement.symbol] else panic("a placed symbol has been given a new id"),
   })
+}
+
+pub spec fn is_renumbered(before: Body, new_ids: [Size?], after: Body) -> Bool {
+  match before {
+    :furniture(_) => after == before
+    :group(parts) => after is :group(new_parts) and are_renumbered(parts, new_ids, new_parts)
+  }
+}
+
+pub spec fn are_renumbered(before: [Placement], new_ids: [Size?], after: [Placement]) -> Bool {
+  after.size == before.size and every i in 0..before.size {
+    before[i].symbol < new_ids.size
+      and new_ids[before[i].symbol] == after[i].symbol
+      and after[i].pose == before[i].pose
+      and after[i].layers == before[i].layers
+  }
 }
 
 pub type Plan {
@@ -95,4 +115,15 @@ pub fn Plan.new(
   proved require only_places(placements, symbols.size)
 
   Plan { layers, symbols, placements }
+}
+
+// The layers that any of these placements, or any part of these symbols, is on.
+pub fn layers_in_use(symbols: [Symbol], placements: [Placement]) -> Set<Name> {
+  var names = Set<Name>()
+  for placement in placements { names.extend(placement.layers) }
+  for symbol in symbols {
+    for part in symbol.body.parts() { names.extend(part.layers) }
+  }
+
+  names
 }

@@ -1,0 +1,123 @@
+// Copies symbols from one list to another, as purging and importing both do.
+import ./geometry { Frame }
+import ./layout { Search, found_among, found_at, found_in }
+import ./plan { Name, Placement, Symbol, are_renumbered, is_ordered, only_places }
+
+// Returns a flag for each symbol, which is set if these placements use it at any depth. A hidden
+// placement counts, since its layer may be shown again.
+pub fn used_by(symbols: [Symbol], placements: [Placement]) -> List<Bool> {
+  proved require is_ordered(symbols), only_places(placements, symbols.size)
+  claim result.size == symbols.size
+
+  var is_used = List.filled(symbols.size, false)
+  for placement in placements { is_used[placement.symbol] = true }
+  for id in reverse 0..symbols.size {
+    if not is_used[id] { continue }
+    for part in symbols[id].body.parts() { is_used[part.symbol] = true }
+  }
+
+  is_used
+}
+
+// Adds symbol `id` of `from` to the end of `to`, and notes where. Its parts have to be there
+// already.
+pub fn copy_symbol(
+  from: [Symbol],
+  id: Size,
+  name: Name,
+  edit to: List<Symbol>,
+  edit new_ids: List<Size?>,
+) {
+  proved require is_ordered(from), is_ordered(to), is_faithful(from, new_ids, to), id < from.size
+  claim is_ordered(to) and is_faithful(from, new_ids, to)
+  claim to.size == old to.size + 1 and to[..old to.size] == old to and to[old to.size].name == name
+
+  spec before = to
+  new_id = to.size
+  to.push(Symbol { name, body: from[id].body.renumbered(new_ids) })
+  proof stays_faithful(from, new_ids, before, to)
+  proof copy_is_alike(from, id, new_ids, to, new_id)
+  new_ids[id] = new_id
+}
+
+// Wherever the two symbols are placed, and however the layers are set, they put the same furniture
+// in the same spots.
+pub spec fn are_alike(symbols: [Symbol], id: Int, others: [Symbol], other_id: Int) -> Bool {
+  opaque
+  every frame: Frame {
+    every search: Search {
+      found_in(symbols, id, frame, search) == found_in(others, other_id, frame, search)
+    }
+  }
+}
+
+// Each symbol of `from` that has a new id is like the symbol of `to` that has that id.
+pub spec fn is_faithful(from: [Symbol], new_ids: [Size?], to: [Symbol]) -> Bool {
+  new_ids.size == from.size and every id in 0..from.size {
+    if new_ids[id] is some(new_id) { new_id < to.size and are_alike(from, id, to, new_id) }
+  }
+}
+
+pub proof fn stays_faithful(from: [Symbol], new_ids: [Size?], to: [Symbol], longer: [Symbol]) {
+  require is_faithful(from, new_ids, to), to.is_prefix_of(longer)
+  claim is_faithful(from, new_ids, longer)
+
+  prove every id in 0..from.size {
+    if new_ids[id] is some(new_id) { are_alike(from, id, longer, new_id) }
+  } by {
+    if new_ids[id] is some(moved) { stays_alike(from, id, to, moved, longer) }
+  }
+}
+
+proof fn stays_alike(from: [Symbol], id: Int, to: [Symbol], new_id: Int, longer: [Symbol]) {
+  require are_alike(from, id, to, new_id), to.is_prefix_of(longer), new_id < to.size
+  claim are_alike(from, id, longer, new_id)
+
+  prove every frame: Frame {
+    every search: Search {
+      found_in(to, new_id, frame, search) == found_in(longer, new_id, frame, search)
+    }
+  } by {
+    layout.later_symbols_are_ignored(to, longer, new_id, frame, search)
+  }
+}
+
+pub proof fn renumbered_stay_put(
+  from: [Symbol],
+  placements: [Placement],
+  new_ids: [Size?],
+  to: [Symbol],
+  copies: [Placement],
+  frame: Frame,
+  search: Search,
+) {
+  require is_faithful(from, new_ids, to), are_renumbered(placements, new_ids, copies)
+  claim found_among(to, copies, frame, search) == found_among(from, placements, frame, search)
+
+  if placements.size > 0 {
+    last = placements.size - 1
+    renumbered_stay_put(from, placements[..last], new_ids, to, copies[..last], frame, search)
+    prove are_alike(from, placements[last].symbol, to, copies[last].symbol)
+    prove found_at(to, copies[last], frame, search)
+      == found_at(from, placements[last], frame, search)
+  }
+}
+
+proof fn copy_is_alike(from: [Symbol], id: Int, new_ids: [Size?], to: [Symbol], new_id: Int) {
+  require is_ordered(from), is_ordered(to), is_faithful(from, new_ids, to)
+  require 0 <= id < from.size, 0 <= new_id < to.size
+  require plan.is_renumbered(from[id].body, new_ids, to[new_id].body)
+  claim are_alike(from, id, to, new_id)
+
+  if from[id].body is :group(parts) and to[new_id].body is :group(copies) {
+    prove every frame: Frame {
+      every search: Search {
+        found_in(from, id, frame, search) == found_in(to, new_id, frame, search)
+      }
+    } by {
+      layout.open_group(from, id, parts, frame, search)
+      layout.open_group(to, new_id, copies, frame, search)
+      renumbered_stay_put(from, parts, new_ids, to, copies, frame, search)
+    }
+  }
+}

@@ -1,0 +1,54 @@
+// Removes the definitions that a plan doesn't use.
+import ./copying
+import ./layout { Search, found_among, found_on_floor, origin }
+import ./plan { Name, Placement, Plan, Symbol, Visibility }
+
+pub fn purge(floor: Plan) -> Plan {
+  // Nothing moves, appears or disappears, however the layers are set.
+  claim every search: Search {
+    found_on_floor(result, search) == found_on_floor(floor, search)
+  }
+
+  is_used = copying.used_by(floor.symbols, floor.placements)
+  var kept = List<Symbol>(), new_ids = List<Size?>.filled(floor.symbols.size, none)
+  for id, symbol in floor.symbols {
+    invariant plan.is_ordered(kept) and copying.is_faithful(floor.symbols, new_ids, kept)
+    invariant plan.has_distinct_names(kept)
+    invariant every each in kept {
+      every later in id..floor.symbols.size { each.name != floor.symbols[later].name }
+    }
+
+    if is_used[id] {
+      copying.copy_symbol(floor.symbols, id, symbol.name, edit kept, edit new_ids)
+    }
+  }
+
+  placements = plan.renumbered(floor.placements, new_ids)
+  prove every search: Search {
+    found_among(kept, placements, origin(), search) == found_on_floor(floor, search)
+  } by {
+    copying.renumbered_stay_put(
+      floor.symbols,
+      floor.placements,
+      new_ids,
+      kept,
+      placements,
+      origin(),
+      search,
+    )
+  }
+
+  in_use = plan.layers_in_use(kept, placements)
+  var layers = copy floor.layers
+  layers.retain((name, _) => in_use.has(name))
+  Plan.new(layers, kept, placements)
+}
+
+// Says what a purge took out.
+pub fn notes(before: Plan, after: Plan) -> List<Text> {
+  kept = Set.of(after.symbols.map(symbol => symbol.name))
+  symbols = before.symbols.map(symbol => symbol.name).filter(name => not kept.has(name))
+  layers = before.layers.keys().filter(name => not after.layers.has(name))
+  symbols.map(name => "removed the symbol '{name}'")
+    + layers.map(name => "removed the layer '{name}'")
+}

@@ -1,0 +1,50 @@
+import ./count
+import ./model
+import ./source
+
+test "what only an unused symbol uses goes too, and what's hidden stays" {
+  before = source.parse("""
+    layer spare
+    layer rain hidden
+    layer pegs
+    furniture stool round 300
+    furniture peg 10x10
+    symbol bar
+      place stool on spare
+    end
+    symbol tent
+      place peg on pegs
+    end
+    place tent on rain
+    """)
+
+  expect purge(before) == source.parse("""
+    layer rain hidden
+    layer pegs
+    furniture peg 10x10
+    symbol tent
+      place peg on pegs
+    end
+    place tent on rain
+    """)
+
+  expect notes(before, purge(before))
+    == ["removed the symbol 'stool'", "removed the symbol 'bar'", "removed the layer 'spare'"]
+}
+
+fn names_reached(floor: Plan, placements: [Placement]) -> List<Name> {
+  placements.flat_map(placement => {
+    symbol = floor.symbols[placement.symbol]
+    names_reached(floor, symbol.body.parts()) + [symbol.name]
+  })
+}
+
+test "just the symbols that are reached stay, and the floor is unchanged" (recipe: model.Recipe) {
+  before = recipe.plan()
+  after = purge(before)
+  expect Set.of(after.symbols.map(symbol => symbol.name))
+    == Set.of(names_reached(before, before.placements))
+  expect model.all_pieces(after) == model.all_pieces(before)
+  expect count.furniture(after) == model.counts(before)
+  expect purge(after) == after
+}
