@@ -1,7 +1,7 @@
 // Copies symbols from one list to another, as purging and importing both do.
 import ./geometry { Frame }
 import ./layout { Search, found_among, found_at, found_in }
-import ./plan { Name, Placement, Symbol, are_renumbered, is_ordered, only_places }
+import ./plan { Body, Name, Placement, Symbol, are_renumbered, is_ordered, only_places }
 
 // Returns a flag for each symbol, which is set if these placements use it at any depth. A hidden
 // placement counts, since its layer may be shown again.
@@ -36,7 +36,7 @@ pub fn copy_symbol(
   new_id = to.size
   to.push(Symbol { name, body: from[id].body.renumbered(new_ids) })
   proof stays_faithful(from, new_ids, before, to)
-  proof copy_is_alike(from, id, new_ids, to, new_id)
+  proof copy_is_alike(from, id, new_ids, to[new_id].body, to, new_id)
   new_ids[id] = new_id
 }
 
@@ -103,21 +103,52 @@ pub proof fn renumbered_stay_put(
   }
 }
 
-proof fn copy_is_alike(from: [Symbol], id: Int, new_ids: [Size?], to: [Symbol], new_id: Int) {
+pub spec fn is_reordered(before: Body, after: Body) -> Bool {
+  match before {
+    :furniture(_) => after == before
+    :group(parts) => after is :group(new_parts) and is_permutation(parts, new_parts)
+  }
+}
+
+// A symbol is like its renumbered copy, whatever the order of the copy's parts.
+pub proof fn copy_is_alike(
+  from: [Symbol],
+  id: Int,
+  new_ids: [Size?],
+  body: Body,
+  to: [Symbol],
+  new_id: Int,
+) {
   require is_ordered(from), is_ordered(to), is_faithful(from, new_ids, to)
   require 0 <= id < from.size, 0 <= new_id < to.size
-  require plan.is_renumbered(from[id].body, new_ids, to[new_id].body)
+  require plan.is_renumbered(from[id].body, new_ids, body), is_reordered(body, to[new_id].body)
   claim are_alike(from, id, to, new_id)
 
-  if from[id].body is :group(parts) and to[new_id].body is :group(copies) {
+  if from[id].body is :group(parts)
+      and body is :group(copies)
+      and to[new_id].body is :group(reordered) {
     prove every frame: Frame {
       every search: Search {
         found_in(from, id, frame, search) == found_in(to, new_id, frame, search)
       }
     } by {
       layout.open_group(from, id, parts, frame, search)
-      layout.open_group(to, new_id, copies, frame, search)
+      layout.open_group(to, new_id, reordered, frame, search)
       renumbered_stay_put(from, parts, new_ids, to, copies, frame, search)
+      permutation_sum(copies, reordered, part => found_at(to, part, frame, search))
     }
   }
+}
+
+// Two symbols that are like a third are like each other.
+pub proof fn both_alike(
+  first: [Symbol],
+  a: Int,
+  second: [Symbol],
+  b: Int,
+  third: [Symbol],
+  c: Int,
+) {
+  require are_alike(first, a, third, c), are_alike(second, b, third, c)
+  claim are_alike(first, a, second, b)
 }

@@ -7,6 +7,8 @@ pub type Turns = Int where 0 <= it <= 3
 // Mirrors a symbol left to right, then turns it about its origin, and then shifts it to (x, y).
 pub data Pose { x: Int = 0, y: Int = 0, turns: Turns = 0, is_mirrored: Bool = false }
 
+pub Pose is Ordered
+
 // A Pose for proofs, whose numbers have no limit.
 pub spec data Frame { x: Int, y: Int, turns: Int, is_mirrored: Bool }
 

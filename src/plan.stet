@@ -30,6 +30,8 @@ pub fn layers_of(take names: List<Name>) -> Layers {
 // `symbol` is a position in the plan's list of symbols.
 pub data Placement { symbol: Size, pose: Pose = Pose {}, layers: Layers = [] }
 
+pub Placement is Ordered
+
 pub type Body = furniture(Piece) | group(List<Placement>)
 
 pub data Symbol { name: Name, body: Body }

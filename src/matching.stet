@@ -1,0 +1,88 @@
+// Finds the symbols that two plans have in common.
+//
+// Two pieces of furniture match if they have the same description and shape. Two groups match if
+// their parts pair off, in any order, with the same poses and layers and with symbols that match.
+// The names of symbols play no part.
+import ./copying { are_alike, is_faithful }
+import ./plan { Body, Name, Symbol, is_ordered }
+
+// Returns, for each of their symbols, one of ours that matches it, if there is one. Of several, it
+// takes the one with the same name, or else the first.
+pub fn find_matches(ours: [Symbol], theirs: [Symbol]) -> List<Size?> {
+  proved require is_ordered(ours), is_ordered(theirs)
+  claim is_faithful(theirs, result, ours)
+
+  var catalog = Catalog {}
+  our_numbers = catalog.number_all(ours)
+  spec our_entries = catalog.entries
+  their_numbers = catalog.number_all(theirs)
+  proof copying.stays_faithful(ours, our_numbers, our_entries, catalog.entries)
+
+  var first = Map<Size?, Size>(), named = Map<(Size?, Name), Size>()
+  for id in reverse 0..ours.size {
+    invariant every number, each in first { each < ours.size and our_numbers[each] == number }
+    invariant every key, each in named { each < ours.size and our_numbers[each] == key.0 }
+
+    first[our_numbers[id]] = id
+    named[(our_numbers[id], ours[id].name)] = id
+  }
+
+  var matches = List<Size?>.filled(theirs.size, none)
+  for id, symbol in theirs {
+    invariant is_faithful(theirs, matches, ours)
+
+    number = their_numbers[id] else panic("every symbol has been numbered")
+    found = named.get((number, symbol.name)) else first.get(number) else continue
+    proof copying.both_alike(theirs, id, ours, found, catalog.entries, number)
+    matches[id] = found
+  }
+
+  matches
+}
+
+// Holds each distinct body once. A group's parts refer to earlier entries, so comparing two bodies
+// compares their full contents, without expanding them.
+type Catalog { entries: List<Symbol> = [], numbers: Map<Body, Size> = Map() }
+  claim is_ordered(@entries)
+  claim every body, number in @numbers { number < @entries.size and @entries[number].body == body }
+
+// Returns the entry for each symbol, adding those that are new.
+fn Catalog.number_all(edit self, symbols: [Symbol]) -> List<Size?> {
+  proved require is_ordered(symbols)
+  claim is_faithful(symbols, result, @entries) and (old @entries).is_prefix_of(@entries)
+
+  var numbers = List<Size?>.filled(symbols.size, none)
+  for id, symbol in symbols {
+    invariant is_faithful(symbols, numbers, @entries) and (old @entries).is_prefix_of(@entries)
+
+    body = symbol.body.renumbered(numbers)
+    spec before = @entries
+    number = @number_of(symbol.name, with_sorted_parts(body))
+    proof copying.stays_faithful(symbols, numbers, before, @entries)
+    proof copying.copy_is_alike(symbols, id, numbers, body, @entries, number)
+    numbers[id] = number
+  }
+
+  numbers
+}
+
+fn Catalog.number_of(edit self, name: Name, body: Body) -> Size {
+  proved require if body is :group(parts) { plan.only_places(parts, @entries.size) }
+  claim result < @entries.size and @entries[result].body == body
+  claim (old @entries).is_prefix_of(@entries)
+
+  if @numbers.get(body) is some(number) { return number }
+  number = @entries.size
+  @entries.push(Symbol { name, body })
+  @numbers[body] = number
+  number
+}
+
+fn with_sorted_parts(body: Body) -> Body {
+  claim copying.is_reordered(body, result)
+
+  match body {
+    :furniture(_) => body
+    :group(parts) => :group(parts.sorted())
+  }
+}

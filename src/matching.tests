@@ -1,0 +1,73 @@
+import ./model
+import ./source
+
+const ours = """
+  layer rain
+  furniture chair 450x450 Gold
+  furniture seat 450x450 Gold
+  symbol pair
+    place seat at 0,0
+    place seat at 500,0
+  end
+  symbol row
+    place pair
+  end
+  """
+
+// The name of our match for the last symbol in their text.
+fn match_for(theirs: Str) -> Text? {
+  symbols = source.parse(ours).symbols
+  matches = find_matches(symbols, source.parse(theirs).symbols)
+  symbols[try matches[matches.size - 1]].name
+}
+
+test match_for {
+  "furniture c 450x450 Gold"       => "chair"
+  "furniture seat 450x450 Gold"    => "seat"
+  "furniture chair 450x450 White"  => none
+  "furniture chair 450x451 Gold"   => none
+  "furniture chair round 450 Gold" => none
+}
+
+fn match_for_row(size: Str, parts: Str) -> Text? {
+  match_for(
+    "layer rain\nfurniture c {size} Gold\nsymbol pair\n{parts}\nend\nsymbol row\nplace pair\nend"
+  )
+}
+
+test "a group matches whatever its parts are named, and in whatever order" {
+  expect match_for_row("450x450", "place c at 500,0\nplace c") == "row"
+}
+
+test "any difference at any depth prevents a match" {
+  expect match_for_row("450x400", "place c at 500,0\nplace c") is none
+  change = each(" at 0,1", " turn 90", " mirror", " on rain", "\nplace c")
+  expect match_for_row("450x450", "place c at 500,0\nplace c{change}") is none
+}
+
+// A symbol's full contents, written out.
+fn spelled_out(symbols: [Symbol], id: Int) -> Text {
+  match symbols[id].body {
+    :furniture(piece) => "{piece}"
+    :group(parts) => {
+      each_part = parts.map(part => "{part.pose} {part.layers} {spelled_out(symbols, part.symbol)}")
+      "({each_part.sorted().join(", ")})"
+    }
+  }
+}
+
+test "symbols match just when their contents are the same in full" (
+  a: model.Recipe,
+  b: model.Recipe,
+) {
+  mine = a.plan().symbols
+
+  // The second choice has all the same groups, under other names.
+  theirs = each(b, model.Recipe { ..a, first_name: b.first_name }).plan().symbols
+  for id, found in find_matches(mine, theirs) {
+    same = List
+      .filled_by(mine.size, at => at)
+      .filter(at => spelled_out(mine, at) == spelled_out(theirs, id))
+    expect if found is some(at) { same.has(at) } else { same.is_empty() }
+  }
+}
