@@ -19,6 +19,18 @@ pub fn used_by(symbols: [Symbol], placements: [Placement]) -> List<Bool> {
   is_used
 }
 
+// The layers that these placements, and the parts of the flagged symbols, are on.
+pub fn layers_used_by(symbols: [Symbol], is_used: [Bool], placements: [Placement]) -> Set<Name> {
+  var names = Set<Name>()
+  for placement in placements { names.extend(placement.layers) }
+  for id, symbol in symbols {
+    if not is_used[id] { continue }
+    for part in symbol.body.parts() { names.extend(part.layers) }
+  }
+
+  names
+}
+
 // Adds symbol `id` of `from` to the end of `to`, and notes where. Its parts have to be there
 // already.
 pub fn copy_symbol(

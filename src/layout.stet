@@ -70,6 +70,24 @@ pub proof fn later_symbols_are_ignored(
   prove if id >= 0 { shorter[..id] == longer[..id] }
 }
 
+pub proof fn placements_ignore_later_symbols(
+  shorter: [Symbol],
+  longer: [Symbol],
+  placements: [Placement],
+  frame: Frame,
+  search: Search,
+) {
+  require shorter.is_prefix_of(longer), plan.only_places(placements, shorter.size)
+  claim found_among(shorter, placements, frame, search)
+    == found_among(longer, placements, frame, search)
+
+  prove every each in placements {
+    found_at(shorter, each, frame, search) == found_at(longer, each, frame, search)
+  } by {
+    later_symbols_are_ignored(shorter, longer, each.symbol, frame.around(each.pose.frame()), search)
+  }
+}
+
 // A group holds what its parts hold.
 pub proof fn open_group(
   symbols: [Symbol],
@@ -82,17 +100,7 @@ pub proof fn open_group(
   require plan.only_places(parts, id)
   claim found_in(symbols, id, frame, search) == found_among(symbols, parts, frame, search)
 
-  prove every part in parts {
-    found_at(symbols[..id], part, frame, search) == found_at(symbols, part, frame, search)
-  } by {
-    later_symbols_are_ignored(
-      symbols[..id],
-      symbols,
-      part.symbol,
-      frame.around(part.pose.frame()),
-      search,
-    )
-  }
+  placements_ignore_later_symbols(symbols[..id], symbols, parts, frame, search)
 }
 
 // How many pieces a symbol holds doesn't depend on where it stands.

@@ -118,14 +118,3 @@ pub fn Plan.new(
 
   Plan { layers, symbols, placements }
 }
-
-// The layers that any of these placements, or any part of these symbols, is on.
-pub fn layers_in_use(symbols: [Symbol], placements: [Placement]) -> Set<Name> {
-  var names = Set<Name>()
-  for placement in placements { names.extend(placement.layers) }
-  for symbol in symbols {
-    for part in symbol.body.parts() { names.extend(part.layers) }
-  }
-
-  names
-}

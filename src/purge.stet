@@ -38,7 +38,7 @@ pub fn purge(floor: Plan) -> Plan {
     )
   }
 
-  in_use = plan.layers_in_use(kept, placements)
+  in_use = copying.layers_used_by(floor.symbols, is_used, floor.placements)
   var layers = copy floor.layers
   layers.retain((name, _) => in_use.has(name))
   Plan.new(layers, kept, placements)

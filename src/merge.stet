@@ -1,0 +1,168 @@
+// Imports an arrangement from another plan.
+import ./copying { is_faithful }
+import ./geometry { Pose }
+import ./layout { Search, found_among, found_on_floor, is_visible, origin }
+import ./matching
+import ./nesting
+import ./plan { Name, Placement, Plan, Symbol, Visibility, has_distinct_names, is_ordered }
+
+pub data Request {
+  symbol: Name? = none,  // One symbol to place. If it's none, the whole other plan is placed.
+  pose: Pose = Pose {},
+  layers: List<Name> = [],  // All that's imported goes on these, as well as on its own layers.
+}
+
+pub data Merged { floor: Plan, notes: List<Text> }
+
+pub data NoSuchSymbol { name: Name }
+
+pub NoSuchSymbol is Shown {
+  fn text(self) -> Text { "there's no symbol named '{@name}'" }
+}
+
+pub fn merge(floor: Plan, other: Plan, request: Request) -> Merged {
+  // The floor has what it had, and the arrangement as it was drawn, and nothing else.
+  claim if succeeds {
+    every search: Search {
+      found_on_floor(result.floor, search)
+        == found_on_floor(floor, search) + requested(other, request, search)
+    }
+  }
+
+  // What was there keeps its name, its contents and its number.
+  claim if succeeds {
+    floor.symbols.is_prefix_of(result.floor.symbols)
+      and floor.placements.is_prefix_of(result.floor.placements)
+  }
+
+  claim if succeeds {
+    every name, visibility in floor.layers { result.floor.layers.get(name) == visibility }
+  }
+
+  chosen = arrangement(other, request.symbol)
+  is_used = copying.used_by(other.symbols, chosen)
+  var symbols = copy floor.symbols, notes = List<Text>()
+  new_ids = add_symbols(edit symbols, other.symbols, is_used, edit notes)
+  copies = plan.renumbered(chosen, new_ids)
+  added = nesting.lift(copies, request.pose, request.layers)
+
+  prove every search: Search {
+    found_among(symbols, floor.placements + added, origin(), search)
+      == found_on_floor(floor, search) + requested(other, request, search)
+  } by {
+    layout.placements_ignore_later_symbols(
+      floor.symbols,
+      symbols,
+      floor.placements,
+      origin(),
+      search,
+    )
+    nesting.lifted_stay_put(symbols, copies, request.pose, request.layers, added, search)
+    copying.renumbered_stay_put(
+      other.symbols,
+      chosen,
+      new_ids,
+      symbols,
+      copies,
+      request.pose.frame(),
+      search,
+    )
+  }
+
+  wanted = copying.layers_used_by(other.symbols, is_used, added)
+  layers = merge_layers(floor.layers, other.layers, wanted.keys().sorted(), edit notes)
+  Merged { floor: Plan.new(layers, symbols, floor.placements + added), notes }
+}
+
+// What the request asks to be put on the floor.
+pub spec fn requested(other: Plan, request: Request, search: Search) -> Int {
+  if not is_visible(request.layers, search.layers) { return 0 }
+  name = request.symbol
+    else return found_among(other.symbols, other.placements, request.pose.frame(), search)
+  id = other.symbols.find_where(symbol => symbol.name == name) else return 0
+  layout.found_in(other.symbols, id, request.pose.frame(), search)
+}
+
+fn arrangement(other: Plan, symbol: Name?) -> List<Placement> {
+  name = symbol else return other.placements
+  id = other.symbols.find_where(each => each.name == name) else fail NoSuchSymbol { name }
+  [Placement { symbol: id }]
+}
+
+// Adds each of their used symbols that has no match, and returns where all of those used are now.
+fn add_symbols(
+  edit symbols: List<Symbol>,
+  theirs: [Symbol],
+  is_used: [Bool],
+  edit notes: List<Text>,
+) -> List<Size?> {
+  proved require is_ordered(symbols), has_distinct_names(symbols), is_ordered(theirs)
+  claim is_ordered(symbols) and has_distinct_names(symbols) and (old symbols).is_prefix_of(symbols)
+  claim is_faithful(theirs, result, symbols)
+
+  var new_ids = matching.find_matches(symbols, theirs)
+  var taken = Set.of(symbols.map(symbol => symbol.name))
+  their_names = Set.of(theirs.map(symbol => symbol.name))
+  for id, symbol in theirs {
+    invariant is_ordered(symbols)
+      and has_distinct_names(symbols)
+      and (old symbols).is_prefix_of(symbols)
+    invariant is_faithful(theirs, new_ids, symbols)
+    invariant every each in symbols { taken.has(each.name) }
+
+    if not is_used[id] { continue }
+    if new_ids[id] is some(found) {
+      notes.push("merged '{symbol.name}' with the matching '{symbols[found].name}'")
+      continue
+    }
+
+    name = free_name(symbol.name, taken, their_names)
+    if name != symbol.name { notes.push("renamed '{symbol.name}' to '{name}'") }
+    taken.add(name)
+    copying.copy_symbol(theirs, id, name, edit symbols, edit new_ids)
+  }
+
+  new_ids
+}
+
+// Returns the name itself if it's free, or else the first of NAME-2, NAME-3 and so on that is. It
+// passes over the other plan's names, so that one clash doesn't cause another.
+fn free_name(name: Name, taken: Set<Name>, their_names: Set<Name>) -> Name {
+  claim not taken.has(result)
+  claim taken.has(name) or result == name
+
+  if not taken.has(name) { return name }
+  var number = 2
+  loop {
+    numbered: Name = "{name}-{number}"
+    if not taken.has(numbered) and not their_names.has(numbered) { return numbered }
+    number += 1
+  }
+}
+
+// Our own settings always stand. A layer that's new to us comes with their setting.
+fn merge_layers(
+  ours: Map<Name, Visibility>,
+  theirs: Map<Name, Visibility>,
+  wanted: [Name],
+  edit notes: List<Text>,
+) -> Map<Name, Visibility> {
+  claim every name, visibility in ours { result.get(name) == visibility }
+
+  var layers = copy ours
+  for name in wanted {
+    if ours.get(name) is some(visibility) {
+      if theirs.get(name) is some(setting) and setting != visibility {
+        notes.push(
+          "the layer '{name}' stays {visibility.name}, though it's {setting.name} in the other plan"
+        )
+      }
+    } else {
+      visibility = theirs.get(name) else Visibility.shown
+      layers[name] = visibility
+      notes.push("added the layer '{name}', which is {visibility.name}")
+    }
+  }
+
+  layers
+}

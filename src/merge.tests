@@ -1,0 +1,99 @@
+import ./count
+import ./model
+import ./plan_file
+import ./source
+
+// A plan that places a row of one table, which has one chair of this size.
+fn banquet(chair_size: Str) -> Plan {
+  source.parse("""
+    furniture chair {chair_size} Chair
+    symbol table
+      place chair at 0,900
+    end
+    symbol row
+      place table
+    end
+    place row
+    """)
+}
+
+fn names_in(floor: Plan) -> List<Name> { floor.symbols.map(symbol => symbol.name) }
+
+test "matching symbols are stored once" {
+  merged = merge(banquet("450x450"), banquet("450x450"), Request {})
+  expect merged.floor.symbols == banquet("450x450").symbols
+  expect merged.floor.placements.size == 2
+  expect merged.notes[0] == "merged 'chair' with the matching 'chair'"
+}
+
+test "a different chair renames all that contains it, and only once" {
+  first = merge(banquet("450x450"), banquet("400x400"), Request {})
+  expect first.notes
+    == ["renamed 'chair' to 'chair-2'", "renamed 'table' to 'table-2'", "renamed 'row' to 'row-2'"]
+
+  second = merge(first.floor, banquet("400x400"), Request {})
+  expect second.floor.symbols == first.floor.symbols
+  expect second.notes[2] == "merged 'row' with the matching 'row-2'"
+}
+
+test "a new name is one that neither plan has" {
+  ours = source.parse("furniture c 1x1\nfurniture c-2 2x2")
+  theirs = source.parse("furniture c 3x3\nfurniture c-3 4x4\nplace c\nplace c-3")
+  expect names_in(merge(ours, theirs, Request {}).floor) == ["c", "c-2", "c-4", "c-3"]
+}
+
+test "one symbol can be placed, and brings only what it needs" {
+  request = Request { symbol: "table", pose: Pose { x: 5, turns: 1 }, layers: ["late"] }
+  expect merge(source.parse(""), banquet("1x1"), request).floor == source.parse("""
+    layer late
+    furniture chair 1x1 Chair
+    symbol table
+      place chair at 0,900
+    end
+    place table at 5,0 turn 90 on late
+    """)
+
+  expect merge(banquet("1x1"), banquet("1x1"), Request { symbol: "sofa" }) fails NoSuchSymbol {
+    name: "sofa",
+  }
+}
+
+test "our layers keep their settings, and new ones bring theirs" {
+  theirs = source.parse("""
+    layer rain hidden
+    layer band hidden
+    layer unused
+    furniture peg 1x1
+    symbol tent
+      place peg on rain
+    end
+    place tent on band
+    """)
+
+  merged = merge(source.parse("layer rain"), theirs, Request {})
+  expect merged.floor.layers == source.parse("layer rain\nlayer band hidden").layers
+  expect merged.notes == [
+    "added the layer 'band', which is hidden",
+    "the layer 'rain' stays shown, though it's hidden in the other plan",
+  ]
+}
+
+fn spelled(pieces: [model.Standing]) -> List<Text> { pieces.map(piece => "{piece}").sorted() }
+
+test "an import adds just the other plan's pieces, and a second adds no symbols" (
+  a: model.Recipe,
+  b: model.Recipe,
+  outer: model.PartRecipe,
+) {
+  ours = each(a.plan(), source.parse(""))
+  theirs = each(b, model.Recipe { ..a, first_name: b.first_name }).plan()
+  request = Request { pose: outer.pose(), layers: outer.layer_names() }
+  merged = merge(ours, theirs, request).floor
+
+  added =
+    model.flatten(theirs.symbols, theirs.placements, model.matrix_of(request.pose), request.layers)
+  expect spelled(model.all_pieces(merged)) == spelled(model.all_pieces(ours) + added)
+  expect count.furniture(merged) == model.counts(merged)
+  expect plan_file.decode(plan_file.encode(merged)) == merged
+  expect merge(merged, theirs, request).floor.symbols == merged.symbols
+}
