@@ -3,8 +3,10 @@ import cli
 import io
 import system
 import ./explode
+import ./geometry { Pose, Turns }
 import ./listing
-import ./plan { Plan }
+import ./merge
+import ./plan { Name, Plan }
 import ./plan_file
 import ./purge
 import ./sheet
@@ -13,6 +15,7 @@ import ./source
 // Builds and merges venue floor plans, and counts their furniture for the setup crew.
 type Command =
   | build(text: cli.File, Output)  // make a plan from its description in text
+  | merge(plan: cli.File, other: cli.File, Import)  // add an arrangement from another plan
   | explode(plan: cli.File, number: Int, Output)  // break a placement into its parts
   | purge(plan: cli.File, Output)  // remove unused symbols and layers
   | count(plan: cli.File)  // print a plan's furniture count
@@ -22,8 +25,43 @@ data Output {
   out: cli.File,  // where to save the new plan
 }
 
-Command is cli.Cli
-Output is cli.Cli { out as "-o --out PLAN" }
+data Import {
+  out: cli.File,   // where to save the new plan
+  symbol: Name?,   // place just this symbol, and not all that the other plan places
+  mirror: Bool,    // mirror it left to right
+  turn: Angle?,    // then turn it counterclockwise
+  at: Position?,   // then shift it, in millimeters
+  on: List<Name>,  // put it on this layer too
+}
+
+Command is cli.Cli { merge as "import" }
+Output is cli.Cli { out as "-o --out FILE" }
+
+Import is cli.Cli {
+  out as "-o --out FILE"
+  symbol as "--symbol NAME"
+  turn as "--turn DEGREES"
+  at as "--at X,Y"
+  on as "--on LAYER"
+}
+
+data Angle { turns: Turns }
+
+Angle is Shown, FromText {
+  misfit = source.turn_rule
+  fn text(self) -> Text { "{@turns * 90}" }
+  fn read(text: Str) -> Angle? { Angle { turns: try source.parse_turns(text) } }
+}
+
+data Position { x: Int, y: Int }
+
+Position is Shown, FromText {
+  misfit = source.position_rule
+  fn text(self) -> Text { "{@x},{@y}" }
+  fn read(text: Str) -> Position? {
+    source.parse_position(text).map(((x, y)) => Position { x, y })
+  }
+}
 
 // A new plan, and what the user should know about how it was made.
 data Outcome { floor: Plan, notes: List<Text> = [] }
@@ -46,6 +84,13 @@ fn main() -> u8 {
 fn run(command: Command) {
   match command {
     :build(text, output) => save(output.out, () => Outcome { floor: build(text) })
+    :merge(file, other, options) => {
+      if is_same_file(options.out, other) and not is_same_file(file, other) {
+        fail failure_in(other, "it's the plan that's imported from, so it won't be replaced")
+      }
+
+      save(options.out, () => import_into(file, other, options))
+    }
     :explode(file, number, output) => save(output.out, () => {
       floor = load(file)
       Outcome { floor: explode.explode(floor, number) catch e { fail failure_in(file, "{e}") } }
@@ -63,6 +108,31 @@ fn run(command: Command) {
 fn build(file: cli.File) -> Plan {
   text = io.read_text(file.path()) catch e { fail failure_in(file, "{e.reason}") }
   source.parse(text) catch e { fail failure_in(file, "{e}") }
+}
+
+fn import_into(file: cli.File, other: cli.File, options: Import) -> Outcome {
+  (ours, theirs) = (load(file), load(other))
+  pose = Pose {
+    x: options.at?.x else 0,
+    y: options.at?.y else 0,
+    turns: options.turn?.turns else 0,
+    is_mirrored: options.mirror,
+  }
+
+  request = merge.Request { symbol: options.symbol, pose, layers: options.on }
+  merged = merge.merge(ours, theirs, request) catch e { fail failure_in(other, "{e}") }
+  var notes = merged.notes
+  if options.symbol is none and theirs.placements.is_empty() {
+    notes.push("{other.text()} places nothing. To import one of its symbols, use --symbol")
+  }
+
+  Outcome { floor: merged.floor, notes }
+}
+
+fn is_same_file(first: cli.File, second: cli.File) -> Bool {
+  io.is_same_file(first.path(), second.path()) catch e {
+    fail Failure { message: "{e.unquoted()}" }
+  }
 }
 
 fn load(file: cli.File) -> Plan {

@@ -1,7 +1,7 @@
 // These run the real main on a simulated machine.
 import server/scenarios {
-  CommandResult, check_all_or_nothing, read_file, read_file_bytes, run_command, start_command,
-  write_file,
+  CommandResult, check_all_or_nothing, check_concurrent, read_file, read_file_bytes, run_command,
+  start_command, write_file,
 }
 
 const hall = """
@@ -55,6 +55,64 @@ test "show prints the plan, and numbers its placements" with scenarios {
 
       """
   )
+}
+
+// Also builds the plan `garden`, whose chair and pair differ from the hall's.
+fn with_garden(scene: fn()) {
+  with_hall(() => {
+    write_file("garden.txt", hall.replace("450x450 'Gold chair'", "400x400 'Folding chair'"))
+    expect run_command("build garden.txt -o garden").exit_code == 0
+    scene()
+  })
+}
+
+test "import merges what matches, renames what clashes and prints the new count" with scenarios {
+  with_garden(
+    () => expect run_command("import hall garden -o both") == CommandResult {
+      stdout: """
+        Count  Furniture      Size
+            2  Folding chair  400 x 400 mm
+            2  Gold chair     450 x 450 mm
+        Hidden layers, not counted: rain
+
+        """,
+      stderr: """
+        renamed 'chair' to 'chair-2'
+        merged 'tent' with the matching 'tent'
+        renamed 'pair' to 'pair-2'
+
+        """,
+    }
+  )
+}
+
+test "import places one symbol where it's told to" with scenarios {
+  with_garden(() => {
+    options = "--symbol pair --at -5,7 --turn -90 --mirror --on late --on rain"
+    expect run_command("import hall garden {options} -o hall").exit_code == 0
+    expect run_command("show hall").stdout
+      .ends_with("place pair-2 at -5,7 mirror turn 270 on late on rain  # 3\n")
+  })
+}
+
+test "import refuses what it can't do, and says when there was nothing to place" with scenarios {
+  with_garden(() => {
+    expect run_command("import hall garden --symbol sofa -o hall")
+      == refusal("garden: there's no symbol named 'sofa'")
+    expect run_command("import hall garden -o ./garden")
+      == refusal("garden: it's the plan that's imported from, so it won't be replaced")
+    expect run_command("import hall garden --at {Int.max_value()},0 -o hall")
+      == refusal("garden: a part's position wouldn't fit in a 64-bit number")
+    expect run_command("import hall garden --turn 45 -o hall").exit_code == 2
+    expect run_command("import hall garden --at 5 -o hall").exit_code == 2
+
+    write_file("stock.txt", "furniture stool round 300")
+    expect run_command("build stock.txt -o stock").exit_code == 0
+    expect run_command("import hall stock -o hall") == CommandResult {
+      stdout: hall_sheet,
+      stderr: "stock places nothing. To import one of its symbols, use --symbol\n",
+    }
+  })
 }
 
 test "explode saves the parts, and prints the same count" with scenarios {
@@ -123,4 +181,18 @@ test "whatever fails, the saved plan is the old one or the new one" with scenari
     write_file("other.txt", "furniture stool round 300\nplace stool")
     check_all_or_nothing("build other.txt -o hall")
   })
+}
+
+table Concurrent | arguments: Str {
+  import_garden  | "import hall garden -o hall"
+  import_itself  | "import hall hall --at 9,9 -o hall"
+  explode        | "explode hall 1 -o hall"
+  count          | "count hall"
+}
+
+test "two commands on one plan act as if one ran after the other" (
+  first: Concurrent,
+  second: Concurrent,
+) with scenarios {
+  with_garden(() => check_concurrent(first.arguments, second.arguments))
 }
