@@ -4,6 +4,7 @@ import io
 import system
 import ./explode
 import ./geometry { Pose, Turns }
+import ./layers
 import ./listing
 import ./merge
 import ./plan { Name, Plan }
@@ -18,6 +19,7 @@ type Command =
   | merge(plan: cli.File, other: cli.File, Import)  // add an arrangement from another plan
   | explode(plan: cli.File, number: Int, Output)  // break a placement into its parts
   | purge(plan: cli.File, Output)  // remove unused symbols and layers
+  | layers(plan: cli.File, LayerChanges)  // hide or show layers
   | count(plan: cli.File)  // print a plan's furniture count
   | show(plan: cli.File)  // print a plan as text, with the numbers of its placements
 
@@ -34,8 +36,18 @@ data Import {
   on: List<Name>,  // put it on this layer too
 }
 
+data LayerChanges {
+  out: cli.File,     // where to save the new plan
+  hide: List<Name>,  // a layer to hide
+  show: List<Name>,  // a layer to show
+} where not hide.any(name => show.has(name)), "a layer can't be both hidden and shown"
+
 Command is cli.Cli { merge as "import" }
 Output is cli.Cli { out as "-o --out FILE" }
+
+LayerChanges is cli.Cli {
+  out as "-o --out FILE", hide as "--hide LAYER", show as "--show LAYER"
+}
 
 Import is cli.Cli {
   out as "-o --out FILE"
@@ -100,6 +112,7 @@ fn run(command: Command) {
       after = purge.purge(before)
       Outcome { notes: purge.notes(before, after), floor: after }
     })
+    :layers(file, changes) => save(changes.out, () => change_layers(file, changes))
     :show(file) => print(listing.text(load(file)))
     :count(file) => print(count_sheet(load(file)))
   }
@@ -127,6 +140,15 @@ fn import_into(file: cli.File, other: cli.File, options: Import) -> Outcome {
   }
 
   Outcome { floor: merged.floor, notes }
+}
+
+fn change_layers(file: cli.File, changes: LayerChanges) -> Outcome {
+  before = load(file)
+  after = layers.set(layers.set(before, changes.hide, :hidden), changes.show, :shown) catch e {
+    fail failure_in(file, "{e}")
+  }
+
+  Outcome { floor: after }
 }
 
 fn is_same_file(first: cli.File, second: cli.File) -> Bool {

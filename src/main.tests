@@ -141,6 +141,22 @@ test "purge removes a symbol once nothing places it" with scenarios {
   })
 }
 
+test "showing a layer counts what's on it, and hiding it again restores the plan" with scenarios {
+  with_hall(() => {
+    expect run_command("layers hall --show rain -o wet").stdout == """
+      Count  Furniture   Size
+          2  Gold chair  450 x 450 mm
+          1  Tent        6000 x 6000 mm
+
+      """
+    expect run_command("layers wet --hide rain -o dry") == CommandResult { stdout: hall_sheet }
+    expect read_file_bytes("dry") == read_file_bytes("hall")
+    expect run_command("layers hall --hide rian -o hall")
+      == refusal("hall: there's no layer named 'rian'")
+    expect run_command("layers hall --hide rain --show rain -o hall").exit_code == 2
+  })
+}
+
 test "bad input is refused, and the output is left as it was" with scenarios {
   with_hall(() => {
     before = read_file_bytes("hall")
@@ -187,6 +203,7 @@ table Concurrent | arguments: Str {
   import_garden  | "import hall garden -o hall"
   import_itself  | "import hall hall --at 9,9 -o hall"
   explode        | "explode hall 1 -o hall"
+  show_rain      | "layers hall --show rain -o hall"
   count          | "count hall"
 }
 
