@@ -95,7 +95,11 @@ fn main() -> u8 {
 
 fn run(command: Command) {
   match command {
-    :build(text, output) => save(output.out, () => Outcome { floor: build(text) })
+    :build(text, output) => {
+      // `save` may call its closure twice, and text from a pipe can only be read once.
+      floor = build(text)
+      save(output.out, () => Outcome { floor })
+    }
     :merge(file, other, options) => {
       if is_same_file(options.out, other) and not is_same_file(file, other) {
         fail failure_in(other, "it's the plan that's imported from, so it won't be replaced")
