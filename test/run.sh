@@ -1,0 +1,41 @@
+#!/bin/sh
+# Takes the built program, $PROGRAM, through each command on the examples. It runs in an empty folder.
+set -e
+examples=$(dirname "$0")/../examples
+
+"$PROGRAM" build "$examples/hall.txt" -o hall.plan > /dev/null
+"$PROGRAM" build "$examples/garden.txt" -o garden.plan > /dev/null
+"$PROGRAM" import hall.plan garden.plan --symbol table --at 7500,11000 --turn 180 -o wedding.plan \
+  > crew 2> notes
+
+diff - crew <<END
+Count  Furniture      Size
+    7  Banquet table  1800 x 750 mm
+    2  Folding chair  400 x 420 mm
+   36  Gold chair     450 x 450 mm
+Hidden layers, not counted: rain
+END
+diff - notes <<END
+renamed 'chair' to 'chair-2'
+merged 'top' with the matching 'top'
+renamed 'table' to 'table-2'
+END
+
+# Once both rows are broken up, nothing uses their symbol. The count stays the same throughout.
+"$PROGRAM" explode wedding.plan 2 -o wedding.plan | diff crew -
+"$PROGRAM" explode wedding.plan 1 -o wedding.plan | diff crew -
+"$PROGRAM" purge wedding.plan -o wedding.plan 2> notes | diff crew -
+echo "removed the symbol 'row'" | diff - notes
+"$PROGRAM" show wedding.plan | grep -qxF 'place table at 13100,2000 mirror  # 4'
+"$PROGRAM" layers wedding.plan --show rain -o wet.plan | grep -q '1  Dance floor'
+
+# A listing builds the same file again, even from a pipe.
+"$PROGRAM" show wedding.plan | "$PROGRAM" build /dev/stdin -o again.plan > /dev/null
+cmp wedding.plan again.plan
+
+# Imports into one plan at the same time are all kept.
+for _ in 1 2 3 4 5 6 7 8; do
+  "$PROGRAM" import hall.plan garden.plan --symbol cake -o hall.plan > /dev/null 2>&1 &
+done
+wait
+"$PROGRAM" count hall.plan | grep -q ' 8  Cake table'
