@@ -29,6 +29,21 @@ pub fn explode(floor: Plan, number: Int) -> Plan {
     identical(result.layers, floor.layers) and result.symbols == floor.symbols
   }
 
+  // A placement that has parts is refused only if one of them would be out of range. They take its
+  // place in the list, and the other placements stay as they are.
+  claim if 1 <= number <= floor.placements.size
+      and floor.symbols[floor.placements[number - 1].symbol].body is :group(inner) {
+    if succeeds {
+      result.placements.size == floor.placements.size - 1 + inner.size
+        and result.placements[..number - 1] == floor.placements[..number - 1]
+        and result.placements[number - 1 + inner.size..] == floor.placements[number..]
+    } else {
+      nesting.any_out_of_range(inner, floor.placements[number - 1].pose)
+    }
+  } else {
+    fails
+  }
+
   if not 1 <= number <= floor.placements.size {
     fail Refusal.no_such_placement(number, floor.placements.size)
   }

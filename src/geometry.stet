@@ -45,7 +45,7 @@ pub spec fn Frame.around(self, inner: Frame) -> Frame {
 pub fn Pose.around(self, inner: Pose) -> Pose? {
   spec exact = @frame().around(inner.frame())
   claim if result is some(pose) { pose.frame() == exact }
-  claim (result is not none) == (fits(exact.x) and fits(exact.y))
+  claim (result is not none) == exact.is_in_range()
 
   // Every point of the part lands where it would by the two steps.
   claim if result is some(pose) {
@@ -73,10 +73,6 @@ pub fn Pose.around(self, inner: Pose) -> Pose? {
   }
 }
 
-spec fn fits(number: Int) -> Bool { Int.min_value() <= number <= Int.max_value() }
-
-// Three nested frames give the same result whichever two are combined first.
-pub proof fn regroup(outer: Frame, middle: Frame, inner: Frame) {
-  require 0 <= outer.turns <= 3, 0 <= middle.turns <= 3, 0 <= inner.turns <= 3
-  claim outer.around(middle).around(inner) == outer.around(middle.around(inner))
+pub spec fn Frame.is_in_range(self) -> Bool {
+  Int.min_value() <= @x <= Int.max_value() and Int.min_value() <= @y <= Int.max_value()
 }

@@ -14,6 +14,7 @@ pub TooFar is Shown {
 // placed directly on the floor.
 pub fn lift(parts: [Placement], pose: Pose, layers: [Name]) -> List<Placement> {
   claim if succeeds { are_lifted(parts, pose, layers, result) }
+  claim if fails { any_out_of_range(parts, pose) }
 
   var lifted = List<Placement>()
   for at, part in parts {
@@ -27,6 +28,10 @@ pub fn lift(parts: [Placement], pose: Pose, layers: [Name]) -> List<Placement> {
   }
 
   lifted
+}
+
+pub spec fn any_out_of_range(parts: [Placement], pose: Pose) -> Bool {
+  any part in parts { not pose.frame().around(part.pose.frame()).is_in_range() }
 }
 
 pub spec fn are_lifted(
