@@ -1,3 +1,4 @@
+import codec
 import ./draft { Flaw }
 import ./model
 import ./plan { Placement, Symbol }
@@ -18,6 +19,23 @@ fn sample() -> List<u8> {
 
 test "a plan reads back as it was" (recipe: model.Recipe) {
   expect decode(encode(recipe.plan())) == recipe.plan()
+}
+
+test "a file from the first version is still read" {
+  hex = """
+    56454e554546503183e81ea73459a962447261696ec02107a202df30dfa243746f70c135de82060fe5444554
+    61626c65c130ad19dc05446e6f6f6bc13541a103e81e2aa263a761447261696e0084bc5270678badf8b20101
+    0526a103e81e2aa263a7600184bc5270678badf8b200000000fec21614
+    """
+  file = codec.from_hex(hex.replace("\n", "")) else panic("that's hex")
+  expect decode(file) == source.parse("""
+    layer rain hidden
+    furniture top round 1500 Table
+    symbol nook
+      place top at 5,-7 mirror turn 90 on rain
+    end
+    place nook
+    """)
 }
 
 test "a file with any bit changed is refused" {

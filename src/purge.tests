@@ -1,5 +1,6 @@
 import ./count
 import ./model
+import ./plan_file
 import ./source
 
 test "what only an unused symbol uses goes too, and what's hidden stays" {
@@ -46,5 +47,6 @@ test "just the symbols that are reached stay, and the floor is unchanged" (recip
     == Set.of(names_reached(before, before.placements))
   expect model.all_pieces(after) == model.all_pieces(before)
   expect count.furniture(after) == model.counts(before)
+  expect plan_file.decode(plan_file.encode(after)) == after
   expect purge(after) == after
 }
