@@ -44,10 +44,8 @@ pub fn copy_symbol(
   claim is_ordered(to) and is_faithful(from, new_ids, to)
   claim to.size == old to.size + 1 and to[..old to.size] == old to and to[old to.size].name == name
 
-  spec before = to
   new_id = to.size
   to.push(Symbol { name, body: from[id].body.renumbered(new_ids) })
-  proof stays_faithful(from, new_ids, before, to)
   proof copy_is_alike(from, id, new_ids, to[new_id].body, to, new_id)
   new_ids[id] = new_id
 }
@@ -73,25 +71,6 @@ pub spec fn is_faithful(from: [Symbol], new_ids: [Size?], to: [Symbol]) -> Bool 
 pub proof fn stays_faithful(from: [Symbol], new_ids: [Size?], to: [Symbol], longer: [Symbol]) {
   require is_faithful(from, new_ids, to), to.is_prefix_of(longer)
   claim is_faithful(from, new_ids, longer)
-
-  prove every id in 0..from.size {
-    if new_ids[id] is some(new_id) { are_alike(from, id, longer, new_id) }
-  } by {
-    if new_ids[id] is some(moved) { stays_alike(from, id, to, moved, longer) }
-  }
-}
-
-proof fn stays_alike(from: [Symbol], id: Int, to: [Symbol], new_id: Int, longer: [Symbol]) {
-  require are_alike(from, id, to, new_id), to.is_prefix_of(longer), new_id < to.size
-  claim are_alike(from, id, longer, new_id)
-
-  prove every frame: Frame {
-    every search: Search {
-      found_in(to, new_id, frame, search) == found_in(longer, new_id, frame, search)
-    }
-  } by {
-    layout.later_symbols_are_ignored(to, longer, new_id, frame, search)
-  }
 }
 
 pub proof fn renumbered_stay_put(
@@ -110,8 +89,6 @@ pub proof fn renumbered_stay_put(
     last = placements.size - 1
     renumbered_stay_put(from, placements[..last], new_ids, to, copies[..last], frame, search)
     prove are_alike(from, placements[last].symbol, to, copies[last].symbol)
-    prove found_at(to, copies[last], frame, search)
-      == found_at(from, placements[last], frame, search)
   }
 }
 
@@ -145,9 +122,13 @@ pub proof fn copy_is_alike(
       }
     } by {
       layout.open_group(from, id, parts, frame, search)
-      layout.open_group(to, new_id, reordered, frame, search)
       renumbered_stay_put(from, parts, new_ids, to, copies, frame, search)
+
+      // The order of the parts doesn't change what they add up to.
       permutation_sum(copies, reordered, part => found_at(to, part, frame, search))
+
+      // And they add up to the copy.
+      layout.open_group(to, new_id, reordered, frame, search)
     }
   }
 }

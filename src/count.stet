@@ -21,7 +21,6 @@ pub fn furniture(floor: Plan) -> Map<Piece, Int> {
   var uses_of = List.filled(floor.symbols.size, 0), counts = Map<Piece, Int>()
   add_uses(floor, edit uses_of, floor.placements, 1, floor.symbols.size)
   for id in reverse 0..floor.symbols.size {
-    invariant uses_of.size == floor.symbols.size
     invariant every piece: Piece {
       (counts.get(piece) else 0) + held(floor.symbols, uses_of, id, search_for(floor, piece))
         == layout.found_on_floor(floor, search_for(floor, piece))

@@ -55,7 +55,6 @@ pub fn explode(floor: Plan, number: Int) -> Plan {
   :group(parts) = symbol.body else fail Refusal.single_piece(symbol.name)
   loose = nesting.lift(parts, whole.pose, whole.layers)
 
-  prove floor.placements == earlier + [whole] + later
   prove every search: Search {
     found_among(floor.symbols, earlier + loose + later, origin(), search)
       == found_on_floor(floor, search)

@@ -67,6 +67,7 @@ pub proof fn later_symbols_are_ignored(
   require shorter.is_prefix_of(longer), id < shorter.size
   claim found_in(shorter, id, frame, search) == found_in(longer, id, frame, search)
 
+  // Its parts are looked up among the symbols before it, which both lists share.
   prove if id >= 0 { shorter[..id] == longer[..id] }
 }
 
@@ -80,12 +81,6 @@ pub proof fn placements_ignore_later_symbols(
   require shorter.is_prefix_of(longer), plan.only_places(placements, shorter.size)
   claim found_among(shorter, placements, frame, search)
     == found_among(longer, placements, frame, search)
-
-  prove every each in placements {
-    found_at(shorter, each, frame, search) == found_at(longer, each, frame, search)
-  } by {
-    later_symbols_are_ignored(shorter, longer, each.symbol, frame.around(each.pose.frame()), search)
-  }
 }
 
 // A group holds what its parts hold.

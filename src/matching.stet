@@ -29,8 +29,6 @@ pub fn find_matches(ours: [Symbol], theirs: [Symbol]) -> List<Size?> {
 
   var matches = List<Size?>.filled(theirs.size, none)
   for id, symbol in theirs {
-    invariant is_faithful(theirs, matches, ours)
-
     number = their_numbers[id] else panic("every symbol has been numbered")
     found = named.get((number, symbol.name)) else first.get(number) else continue
     proof copying.both_alike(theirs, id, ours, found, catalog.entries, number)
@@ -56,9 +54,7 @@ fn Catalog.number_all(edit self, symbols: [Symbol]) -> List<Size?> {
     invariant is_faithful(symbols, numbers, @entries) and (old @entries).is_prefix_of(@entries)
 
     body = symbol.body.renumbered(numbers)
-    spec before = @entries
     number = @number_of(symbol.name, with_sorted_parts(body))
-    proof copying.stays_faithful(symbols, numbers, before, @entries)
     proof copying.copy_is_alike(symbols, id, numbers, body, @entries, number)
     numbers[id] = number
   }

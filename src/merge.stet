@@ -104,10 +104,6 @@ fn add_symbols(
   var taken = Set.of(symbols.map(symbol => symbol.name))
   their_names = Set.of(theirs.map(symbol => symbol.name))
   for id, symbol in theirs {
-    invariant is_ordered(symbols)
-      and has_distinct_names(symbols)
-      and (old symbols).is_prefix_of(symbols)
-    invariant is_faithful(theirs, new_ids, symbols)
     invariant every each in symbols { taken.has(each.name) }
 
     if not is_used[id] { continue }

@@ -71,7 +71,6 @@ pub proof fn lifted_stay_put(
   if parts.size > 0 {
     last = parts.size - 1
     lifted_stay_put(symbols, parts[..last], pose, layers, lifted[..last], search)
-    prove is_lifted(parts[last], pose, layers, lifted[last])
     prove is_visible(lifted[last].layers, search.layers)
       == (is_visible(layers, search.layers) and is_visible(parts[last].layers, search.layers))
   }

@@ -12,8 +12,6 @@ pub fn purge(floor: Plan) -> Plan {
   is_used = copying.used_by(floor.symbols, floor.placements)
   var kept = List<Symbol>(), new_ids = List<Size?>.filled(floor.symbols.size, none)
   for id, symbol in floor.symbols {
-    invariant plan.is_ordered(kept) and copying.is_faithful(floor.symbols, new_ids, kept)
-    invariant plan.has_distinct_names(kept)
     invariant every each in kept {
       every later in id..floor.symbols.size { each.name != floor.symbols[later].name }
     }
