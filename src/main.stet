@@ -100,13 +100,7 @@ fn run(command: Command) {
       floor = build(text)
       save(output.out, () => Outcome { floor })
     }
-    :merge(file, other, options) => {
-      if is_same_file(options.out, other) and not is_same_file(file, other) {
-        fail failure_in(other, "it's the plan that's imported from, so it won't be replaced")
-      }
-
-      save(options.out, () => import_into(file, other, options))
-    }
+    :merge(file, other, options) => save(options.out, () => import_into(file, other, options))
     :explode(file, number, output) => save(output.out, () => {
       floor = load(file)
       Outcome { floor: explode.explode(floor, number) catch e { fail failure_in(file, "{e}") } }
@@ -128,6 +122,12 @@ fn build(file: cli.File) -> Plan {
 }
 
 fn import_into(file: cli.File, other: cli.File, options: Import) -> Outcome {
+  // This is asked during our turn at the output. Before that, another run could replace the file
+  // between two looks at it, and one file would seem to be two.
+  if is_same_file(options.out, other) and not is_same_file(file, other) {
+    fail failure_in(other, "it's the plan that's imported from, so it won't be replaced")
+  }
+
   (ours, theirs) = (load(file), load(other))
   pose = Pose {
     x: options.at?.x else 0,

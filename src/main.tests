@@ -213,3 +213,7 @@ test "two commands on one plan act as if one ran after the other" (
 ) with scenarios {
   with_garden(() => check_concurrent(first.arguments, second.arguments))
 }
+
+test "a plan can be imported into itself while another run replaces it" with scenarios {
+  with_garden(() => check_concurrent("import hall hall -o hall", "import hall garden -o hall"))
+}
