@@ -37,6 +37,10 @@ test "two symbols for the same piece are counted together" {
 test "a huge count is exact, and one that's too large is refused" {
   expect chairs_in("{doublings(70)}place s62") == 1 << 62
   expect chairs_in("{doublings(70)}place s63") fails TooMany {}
+
+  // Each of the two symbols for this piece is in range, but their sum isn't.
+  seats = doublings(62).replace("s0\nplace chair", "s0\nplace chair\nplace seat")
+  expect chairs_in("furniture seat 450x450 chair\n{seats}place s62") fails TooMany {}
 }
 
 test "the count agrees with visiting every piece" (recipe: model.Recipe) {

@@ -175,6 +175,20 @@ test "bad input is refused, and the output is left as it was" with scenarios {
   })
 }
 
+test "a plan that can't be counted isn't saved" with scenarios {
+  with_hall(() => {
+    var text = "furniture s0 1x1\nplace s63\n"
+    for level in 0..63 {
+      text.add("symbol s{level + 1}\nplace s{level}\nplace s{level}\nend\n")
+    }
+
+    write_file("huge.txt", text)
+    expect run_command("build huge.txt -o huge")
+      == refusal("something is placed more than 9,223,372,036,854,775,807 times")
+    expect run_command("count huge") == refusal("huge: no such file or folder")
+  })
+}
+
 test "only a plan is ever replaced" with scenarios {
   with_hall(() => {
     expect run_command("build hall.txt -o hall.txt")

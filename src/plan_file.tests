@@ -59,6 +59,12 @@ test "a file that's cut short or has bytes added is refused" {
   expect decode(file + [0]) fails Unreadable.damaged
 }
 
+test "a file with a good checksum is still refused if it holds something else" {
+  var file = concat([signature, "seating chart"])
+  file.put_le32(crc.crc32(0, file))
+  expect decode(file) fails Unreadable.damaged
+}
+
 test "a file with a good checksum is still rejected if a symbol contains itself" {
   symbols: List<Symbol> = [
     Symbol { name: "a", body: :group([Placement { symbol: 1 }]) },
