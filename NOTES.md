@@ -22,4 +22,26 @@ SPEC.md is a short brief, so these were decided here.
 4. No two symbols in a plan have the same name.
 5. No symbol contains itself, however indirectly.
 6. Removing unused definitions takes nothing from the plan, not even from a hidden layer.
-7. A saved plan reads back as it was, and a command that fails leaves every file as it was.
+7. A saved plan reads back as it was, and is never half written. A refused command changes no file.
+
+## Other rules
+- A symbol that clashes becomes the first of NAME-2, NAME-3 and so on that neither plan has. Its
+  furniture keeps its description, so the crew's count doesn't show the new name.
+- The order of a symbol's parts doesn't matter to a match, but their nesting and their layers do.
+- If several symbols match, the one with the same name is used, or else the first. Symbols that come
+  from the same file are never merged with each other.
+- A layer that's new to a plan comes with the other plan's setting, or is shown if it has none.
+- A part that's broken out stays on its own layers, and is put on those of the placement too. The
+  parts take its place in the list, so the numbers of later placements change.
+- A single piece of furniture can't be broken up.
+- A symbol that contains itself is rejected even if it's never placed, or is on a hidden layer.
+- Text can only use a layer that it defines, so that a typo can't put hidden furniture in the count.
+- Names and descriptions are compared exactly, so `Chair` isn't `chair`. They can't be blank or hold
+  control characters.
+- The count has a row for each description and size, sorted by description.
+- Positions, and the number of times that any symbol is placed, have to fit in a signed 64-bit
+  number. A command that would go past that is refused.
+- `-o` may name the plan that's being changed, or any other plan, which it replaces. It won't replace
+  the plan that's imported from, or a file that holds anything but a plan.
+- A plan's file is the 8 bytes `VENUEFP1`, then the plan in Stet's byte format, then the CRC-32 of
+  both, low byte first.
