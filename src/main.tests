@@ -157,6 +157,24 @@ test "showing a layer counts what's on it, and hiding it again restores the plan
   })
 }
 
+test "one command hides some layers and shows others, and leaves the rest" with scenarios {
+  with_hall(() => {
+    write_file(
+      "all.txt",
+      "layer a\nlayer b\nlayer c hidden\nlayer d hidden\nlayer e\nlayer f hidden",
+    )
+    expect run_command("build all.txt -o all").exit_code == 0
+    expect run_command("layers all --hide a --show c --hide b --show d -o all").exit_code == 0
+    after = "layer a hidden\nlayer b hidden\nlayer c\nlayer d\nlayer e\nlayer f hidden\n"
+    expect run_command("show all").stdout == after
+
+    // One wrong name refuses the whole command.
+    expect run_command("layers all --hide e --show g -o all")
+      == refusal("all: there's no layer named 'g'")
+    expect run_command("show all").stdout == after
+  })
+}
+
 test "bad input is refused, and the output is left as it was" with scenarios {
   with_hall(() => {
     before = read_file_bytes("hall")
