@@ -1,7 +1,7 @@
 // Copies symbols from one list to another, as purging and importing both do.
 import ./geometry { Frame }
 import ./layout { Search, found_among, found_at, found_in }
-import ./plan { Body, Name, Placement, Symbol, are_renumbered, is_ordered, only_places }
+import ./plan { Body, Name, Placement, Symbol, Visibility, are_renumbered, is_ordered, only_places }
 
 // Returns a flag for each symbol, which is set if these placements use it at any depth. A hidden
 // placement counts, since its layer may be shown again.
@@ -21,14 +21,50 @@ pub fn used_by(symbols: [Symbol], placements: [Placement]) -> List<Bool> {
 
 // The layers that these placements, and the parts of the flagged symbols, are on.
 pub fn layers_used_by(symbols: [Symbol], is_used: [Bool], placements: [Placement]) -> Set<Name> {
+  claim every layer: Name {
+    result.has(layer) == (any_on(placements, layer) or any_part_on(symbols, is_used, layer))
+  }
+
   var names = Set<Name>()
-  for placement in placements { names.extend(placement.layers) }
+  add_layers(edit names, placements)
   for id, symbol in symbols {
-    if not is_used[id] { continue }
-    for part in symbol.body.parts() { names.extend(part.layers) }
+    invariant every layer: Name {
+      names.has(layer) == (any_on(placements, layer) or any_part_on(symbols[..id], is_used, layer))
+    }
+
+    if is_used[id] { add_layers(edit names, symbol.body.parts()) }
   }
 
   names
+}
+
+fn add_layers(edit names: Set<Name>, placements: [Placement]) {
+  claim every layer: Name {
+    names.has(layer) == ((old names).has(layer) or any_on(placements, layer))
+  }
+
+  for placement in placements { names.extend(placement.layers) }
+}
+
+pub spec fn any_on(placements: [Placement], layer: Name) -> Bool {
+  any placement in placements { placement.layers.has(layer) }
+}
+
+pub spec fn any_part_on(symbols: [Symbol], is_used: [Bool], layer: Name) -> Bool {
+  any id in 0..symbols.size {
+    is_used.get(id) == true and symbols[id].body is :group(parts) and any_on(parts, layer)
+  }
+}
+
+// Whether the parts of the flagged symbols are on no layer but those that are defined here.
+pub spec fn used_only_on(
+  symbols: [Symbol],
+  is_used: [Bool],
+  layers: Map<Name, Visibility>,
+) -> Bool {
+  every id in 0..symbols.size {
+    if is_used.get(id) == true { symbols[id].body.is_only_on(layers) }
+  }
 }
 
 // Adds symbol `id` of `from` to the end of `to`, and notes where. Its parts have to be there
@@ -43,6 +79,7 @@ pub fn copy_symbol(
   proved require is_ordered(from), is_ordered(to), is_faithful(from, new_ids, to), id < from.size
   claim is_ordered(to) and is_faithful(from, new_ids, to)
   claim to.size == old to.size + 1 and to[..old to.size] == old to and to[old to.size].name == name
+  claim plan.is_renumbered(from[id].body, old new_ids, to[old to.size].body)
 
   new_id = to.size
   to.push(Symbol { name, body: from[id].body.renumbered(new_ids) })

@@ -27,7 +27,12 @@ pub Flaw is Shown {
 
 pub fn Draft.to_plan(take self) -> Plan {
   @check_references(@placements)
-  for symbol in @symbols { @check_references(symbol.body.parts()) }
+  for id, symbol in @symbols {
+    invariant plan.parts_only_on(@symbols[..id], @layers)
+
+    @check_references(symbol.body.parts())
+  }
+
   if not is_in_order(@symbols) { @put_in_order() }
   check_names(@symbols)
 
@@ -37,6 +42,9 @@ pub fn Draft.to_plan(take self) -> Plan {
 }
 
 fn Draft.check_references(self, placements: [Placement]) {
+  claim succeeds
+    == (plan.only_places(placements, @symbols.size) and plan.only_on(placements, @layers))
+
   for placement in placements {
     if placement.symbol >= @symbols.size { fail Flaw.missing_symbol }
     for layer in placement.layers {
@@ -62,6 +70,9 @@ fn is_in_order(symbols: [Symbol]) -> Bool {
 
 // Moves each symbol after those that it's made of, or fails if one contains itself.
 fn Draft.put_in_order(edit self) {
+  proved require plan.only_on(@placements, @layers), plan.parts_only_on(@symbols, @layers)
+  claim plan.only_on(@placements, @layers) and plan.parts_only_on(@symbols, @layers)
+
   contents = graph.Graph.of(@symbols, (edges, symbol) => {
     for part in symbol.body.parts() { edges.add(part.symbol) }
   })

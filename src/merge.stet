@@ -71,6 +71,9 @@ pub fn merge(floor: Plan, other: Plan, request: Request) -> Merged {
 
   wanted = copying.layers_used_by(other.symbols, is_used, added)
   layers = merge_layers(floor.layers, other.layers, wanted.keys().sorted(), edit notes)
+  prove copying.used_only_on(other.symbols, is_used, layers)
+  prove plan.parts_only_on(floor.symbols, layers)
+  prove plan.only_on(added, layers)
   Merged { floor: Plan.new(layers, symbols, floor.placements + added), notes }
 }
 
@@ -99,12 +102,22 @@ fn add_symbols(
   proved require is_ordered(symbols), has_distinct_names(symbols), is_ordered(theirs)
   claim is_ordered(symbols) and has_distinct_names(symbols) and (old symbols).is_prefix_of(symbols)
   claim is_faithful(theirs, result, symbols)
+  claim every layers: Map<Name, Visibility> {
+    if plan.parts_only_on(old symbols, layers) and copying.used_only_on(theirs, is_used, layers) {
+      plan.parts_only_on(symbols, layers)
+    }
+  }
 
   var new_ids = matching.find_matches(symbols, theirs)
   var taken = Set.of(symbols.map(symbol => symbol.name))
   their_names = Set.of(theirs.map(symbol => symbol.name))
   for id, symbol in theirs {
     invariant every each in symbols { taken.has(each.name) }
+    invariant every layers: Map<Name, Visibility> {
+      if plan.parts_only_on(old symbols, layers) and copying.used_only_on(theirs, is_used, layers) {
+        plan.parts_only_on(symbols, layers)
+      }
+    }
 
     if not is_used[id] { continue }
     if new_ids[id] is some(found) {
@@ -144,6 +157,7 @@ fn merge_layers(
   edit notes: List<Text>,
 ) -> Map<Name, Visibility> {
   claim every name, visibility in ours { result.get(name) == visibility }
+  claim every name: Name { result.has(name) == (ours.has(name) or wanted.has(name)) }
 
   var layers = copy ours
   for name in wanted {

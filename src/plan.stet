@@ -86,6 +86,7 @@ pub type Plan {
   claim is_ordered(@symbols)
   claim has_distinct_names(@symbols)
   claim only_places(@placements, @symbols.size)
+  claim only_on(@placements, @layers) and parts_only_on(@symbols, @layers)
 
 pub Plan is Equal
 
@@ -107,6 +108,21 @@ pub spec fn only_places(placements: [Placement], count: Int) -> Bool {
   every placement in placements { placement.symbol < count }
 }
 
+// Whether these are on no layer but those that are defined here.
+pub spec fn only_on(placements: [Placement], layers: Map<Name, Visibility>) -> Bool {
+  every placement in placements {
+    every layer in placement.layers { layers.has(layer) }
+  }
+}
+
+pub spec fn parts_only_on(symbols: [Symbol], layers: Map<Name, Visibility>) -> Bool {
+  every symbol in symbols { symbol.body.is_only_on(layers) }
+}
+
+pub spec fn Body.is_only_on(self, layers: Map<Name, Visibility>) -> Bool {
+  if self is :group(parts) { only_on(parts, layers) } else { true }
+}
+
 pub fn Plan.new(
   take layers: Map<Name, Visibility>,
   take symbols: List<Symbol>,
@@ -115,6 +131,7 @@ pub fn Plan.new(
   proved require is_ordered(symbols)
   proved require has_distinct_names(symbols)
   proved require only_places(placements, symbols.size)
+  proved require only_on(placements, layers), parts_only_on(symbols, layers)
 
   Plan { layers, symbols, placements }
 }

@@ -10,8 +10,14 @@ pub fn purge(floor: Plan) -> Plan {
   }
 
   is_used = copying.used_by(floor.symbols, floor.placements)
+  in_use = copying.layers_used_by(floor.symbols, is_used, floor.placements)
+  var layers = copy floor.layers
+  layers.retain((name, _) => in_use.has(name))
+  prove copying.used_only_on(floor.symbols, is_used, layers)
+
   var kept = List<Symbol>(), new_ids = List<Size?>.filled(floor.symbols.size, none)
   for id, symbol in floor.symbols {
+    invariant plan.parts_only_on(kept, layers)
     invariant every each in kept {
       every later in id..floor.symbols.size { each.name != floor.symbols[later].name }
     }
@@ -36,9 +42,6 @@ pub fn purge(floor: Plan) -> Plan {
     )
   }
 
-  in_use = copying.layers_used_by(floor.symbols, is_used, floor.placements)
-  var layers = copy floor.layers
-  layers.retain((name, _) => in_use.has(name))
   Plan.new(layers, kept, placements)
 }
 
