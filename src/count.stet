@@ -1,5 +1,5 @@
 // Counts the furniture that a plan needs.
-import ./layout { Search, found_among, found_at, found_in, origin }
+import ./layout { Search, found_among, found_at, found_in, origin, search_for }
 import ./plan { Piece, Placement, Plan, Symbol }
 
 pub data TooMany {}
@@ -13,9 +13,7 @@ pub TooMany is Shown {
 // Each symbol is visited once, however often it's placed, and passes its own total on to its parts.
 pub fn furniture(floor: Plan) -> Map<Piece, Int> {
   claim if succeeds {
-    every piece: Piece {
-      (result.get(piece) else 0) == layout.found_on_floor(floor, search_for(floor, piece))
-    }
+    every piece: Piece { (result.get(piece) else 0) == layout.needed(floor, piece) }
   }
 
   var uses_of = List.filled(floor.symbols.size, 0), counts = Map<Piece, Int>()
@@ -23,7 +21,7 @@ pub fn furniture(floor: Plan) -> Map<Piece, Int> {
   for id in reverse 0..floor.symbols.size {
     invariant every piece: Piece {
       (counts.get(piece) else 0) + held(floor.symbols, uses_of, id, search_for(floor, piece))
-        == layout.found_on_floor(floor, search_for(floor, piece))
+        == layout.needed(floor, piece)
     }
 
     times = uses_of[id]
@@ -93,10 +91,6 @@ fn add_uses(floor: Plan, edit uses_of: List<Int>, placements: [Placement], times
       )
     }
   }
-}
-
-spec fn search_for(floor: Plan, piece: Piece) -> Search {
-  Search { piece, layers: floor.layers, spot: none }
 }
 
 // What the uses of the first `end` symbols add up to.

@@ -1,5 +1,6 @@
 // Hides and shows a plan's layers.
-import ./plan { Name, Plan, Visibility }
+import ./layout { needed, search_for }
+import ./plan { Name, Piece, Plan, Visibility }
 
 pub data NoSuchLayer { name: Name }
 
@@ -20,6 +21,19 @@ pub fn set(floor: Plan, names: [Name], visibility: Visibility) -> Plan {
 
   claim if succeeds {
     result.symbols == floor.symbols and result.placements == floor.placements
+  }
+
+  // Hiding never adds to the crew's count, and showing never takes from it.
+  claim every piece: Piece {
+    if succeeds and visibility == :hidden { needed(result, piece) <= needed(floor, piece) }
+  } by {
+    layout.hiding_adds_nothing(floor, search_for(result, piece), search_for(floor, piece))
+  }
+
+  claim every piece: Piece {
+    if succeeds and visibility == :shown { needed(result, piece) >= needed(floor, piece) }
+  } by {
+    layout.hiding_adds_nothing(floor, search_for(floor, piece), search_for(result, piece))
   }
 
   var settings = copy floor.layers

@@ -9,6 +9,15 @@ pub spec data Search { piece: Piece, layers: Map<Name, Visibility>, spot: Frame?
 
 pub spec fn origin() -> Frame { Frame { x: 0, y: 0, turns: 0, is_mirrored: false } }
 
+// How many of this piece the crew needs. That goes by the plan's own layer settings.
+pub spec fn needed(floor: Plan, piece: Piece) -> Int {
+  found_on_floor(floor, search_for(floor, piece))
+}
+
+pub spec fn search_for(floor: Plan, piece: Piece) -> Search {
+  Search { piece, layers: floor.layers, spot: none }
+}
+
 pub spec fn found_on_floor(floor: Plan, search: Search) -> Int {
   found_among(floor.symbols, floor.placements, origin(), search)
 }
@@ -32,6 +41,7 @@ pub spec fn found_at(symbols: [Symbol], placement: Placement, frame: Frame, sear
 
 // The answer for one symbol that stands at `frame`.
 pub spec fn found_in(symbols: [Symbol], id: Int, frame: Frame, search: Search) -> Int {
+  claim result >= 0
   decreases symbols.size
 
   if not 0 <= id < symbols.size { return 0 }
@@ -116,6 +126,74 @@ pub proof fn anywhere(symbols: [Symbol], id: Int, frame: Frame, other: Frame, se
         other.around(part.pose.frame()),
         search,
       )
+    }
+  }
+}
+
+// The two ask the same question, and of the layers in `defined`, `stricter` hides all that `search`
+// does.
+pub spec fn hides_as_much(
+  stricter: Search,
+  search: Search,
+  defined: Map<Name, Visibility>,
+) -> Bool {
+  stricter.piece == search.piece and stricter.spot == search.spot and every layer: Name {
+    if defined.has(layer) and search.layers.get(layer) == Visibility.hidden {
+      stricter.layers.get(layer) == Visibility.hidden
+    }
+  }
+}
+
+// Only the settings of the layers that a plan defines matter to it.
+pub proof fn other_layers_are_ignored(floor: Plan, search: Search, other: Search) {
+  require hides_as_much(search, other, floor.layers), hides_as_much(other, search, floor.layers)
+  claim found_on_floor(floor, search) == found_on_floor(floor, other)
+
+  hiding_adds_nothing(floor, search, other)
+  hiding_adds_nothing(floor, other, search)
+}
+
+pub proof fn hiding_adds_nothing(floor: Plan, stricter: Search, search: Search) {
+  require hides_as_much(stricter, search, floor.layers)
+  claim found_on_floor(floor, stricter) <= found_on_floor(floor, search)
+
+  hiding_adds_nothing_among(
+    floor.symbols,
+    floor.placements,
+    floor.layers,
+    origin(),
+    stricter,
+    search,
+  )
+}
+
+proof fn hiding_adds_nothing_among(
+  symbols: [Symbol],
+  placements: [Placement],
+  defined: Map<Name, Visibility>,
+  frame: Frame,
+  stricter: Search,
+  search: Search,
+) {
+  require hides_as_much(stricter, search, defined)
+  require plan.only_on(placements, defined), plan.parts_only_on(symbols, defined)
+  claim found_among(symbols, placements, frame, stricter)
+    <= found_among(symbols, placements, frame, search)
+  decreases (symbols.size, placements.size)
+
+  if placements.last() is some(last) {
+    hiding_adds_nothing_among(
+      symbols,
+      placements[..placements.size - 1],
+      defined,
+      frame,
+      stricter,
+      search,
+    )
+    prove if is_visible(last.layers, stricter.layers) { is_visible(last.layers, search.layers) }
+    if last.symbol < symbols.size and symbols[last.symbol].body is :group(parts) {
+      inner = frame.around(last.pose.frame())
+      hiding_adds_nothing_among(symbols[..last.symbol], parts, defined, inner, stricter, search)
     }
   }
 }

@@ -1,12 +1,22 @@
 // Removes the definitions that a plan doesn't use.
 import ./copying
-import ./layout { Search, found_among, found_on_floor, origin }
-import ./plan { Name, Placement, Plan, Symbol, Visibility }
+import ./layout { Search, found_among, found_on_floor, needed, origin, search_for }
+import ./plan { Name, Piece, Placement, Plan, Symbol, Visibility }
 
 pub fn purge(floor: Plan) -> Plan {
   // Nothing moves, appears or disappears, however the layers are set.
   claim every search: Search {
     found_on_floor(result, search) == found_on_floor(floor, search)
+  }
+
+  // A layer that stays keeps its setting.
+  claim every name: Name {
+    if result.layers.has(name) { result.layers.get(name) == floor.layers.get(name) }
+  }
+
+  // The crew's count is the same, so nothing that was hidden is counted now.
+  claim every piece: Piece { needed(result, piece) == needed(floor, piece) } by {
+    layout.other_layers_are_ignored(result, search_for(result, piece), search_for(floor, piece))
   }
 
   is_used = copying.used_by(floor.symbols, floor.placements)
