@@ -67,6 +67,14 @@ pub spec fn used_only_on(
   }
 }
 
+pub proof fn defines_those_used(symbols: [Symbol], is_used: [Bool], layers: Map<Name, Visibility>) {
+  require every layer: Name {
+    if any_part_on(symbols, is_used, layer) { layers.has(layer) }
+  }
+
+  claim used_only_on(symbols, is_used, layers)
+}
+
 // Adds symbol `id` of `from` to the end of `to`, and notes where. Its parts have to be there
 // already.
 pub fn copy_symbol(

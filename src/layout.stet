@@ -5,7 +5,7 @@ import ./plan { Name, Piece, Placement, Plan, Symbol, Visibility }
 
 // A question about the floor: with the layers set like this, how many of this piece stand at this
 // spot, turned and mirrored this way? With no spot, it asks how many stand anywhere.
-pub spec data Search { piece: Piece, layers: Map<Name, Visibility>, spot: Frame? }
+pub spec data Search { piece: Piece, layers: SpecMap<Name, Visibility>, spot: Frame? }
 
 pub spec fn origin() -> Frame { Frame { x: 0, y: 0, turns: 0, is_mirrored: false } }
 
@@ -15,7 +15,7 @@ pub spec fn needed(floor: Plan, piece: Piece) -> Int {
 }
 
 pub spec fn search_for(floor: Plan, piece: Piece) -> Search {
-  Search { piece, layers: floor.layers, spot: none }
+  Search { piece, layers: SpecMap.of(floor.layers), spot: none }
 }
 
 pub spec fn found_on_floor(floor: Plan, search: Search) -> Int {
@@ -62,7 +62,7 @@ pub spec fn found_in(symbols: [Symbol], id: Int, frame: Frame, search: Search) -
   }
 }
 
-pub spec fn is_visible(layers: [Name], settings: Map<Name, Visibility>) -> Bool {
+pub spec fn is_visible(layers: [Name], settings: SpecMap<Name, Visibility>) -> Bool {
   every layer in layers { settings.get(layer) != Visibility.hidden }
 }
 
@@ -127,6 +127,25 @@ pub proof fn anywhere(symbols: [Symbol], id: Int, frame: Frame, other: Frame, se
         search,
       )
     }
+  }
+}
+
+pub proof fn placements_anywhere(
+  symbols: [Symbol],
+  placements: [Placement],
+  frame: Frame,
+  other: Frame,
+  search: Search,
+) {
+  require search.spot is none
+  claim found_among(symbols, placements, frame, search)
+    == found_among(symbols, placements, other, search)
+
+  prove every placement in placements {
+    found_at(symbols, placement, frame, search) == found_at(symbols, placement, other, search)
+  } by {
+    inner = placement.pose.frame()
+    anywhere(symbols, placement.symbol, frame.around(inner), other.around(inner), search)
   }
 }
 

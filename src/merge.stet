@@ -1,10 +1,10 @@
 // Imports an arrangement from another plan.
 import ./copying { is_faithful }
 import ./geometry { Pose }
-import ./layout { Search, found_among, found_on_floor, is_visible, origin }
+import ./layout { Search, found_among, found_on_floor, is_visible, needed, origin, search_for }
 import ./matching
 import ./nesting
-import ./plan { Name, Placement, Plan, Symbol, Visibility, has_distinct_names, is_ordered }
+import ./plan { Name, Piece, Placement, Plan, Symbol, Visibility, has_distinct_names, is_ordered }
 
 pub data Request {
   symbol: Name? = none,  // One symbol to place. If it's none, the whole other plan is placed.
@@ -39,6 +39,27 @@ pub fn merge(floor: Plan, other: Plan, request: Request) -> Merged {
     every name, visibility in floor.layers { result.floor.layers.get(name) == visibility }
   }
 
+  // A layer that's new comes with the other plan's setting, or is shown if it has none.
+  claim if succeeds {
+    every name: Name {
+      if result.floor.layers.has(name) and not floor.layers.has(name) {
+        result.floor.layers.get(name) == (other.layers.get(name) else Visibility.shown)
+      }
+    }
+  }
+
+  // The crew's count grows by what's visible of the arrangement, and by nothing that's hidden.
+  claim every piece: Piece {
+    if succeeds {
+      needed(result.floor, piece)
+        == needed(floor, piece) + requested(other, request, joint_search(floor, other, piece))
+    }
+  } by {
+    joint = joint_search(floor, other, piece)
+    layout.other_layers_are_ignored(result.floor, search_for(result.floor, piece), joint)
+    layout.other_layers_are_ignored(floor, search_for(floor, piece), joint)
+  }
+
   chosen = arrangement(other, request.symbol)
   is_used = copying.used_by(other.symbols, chosen)
   var symbols = copy floor.symbols, notes = List<Text>()
@@ -71,7 +92,7 @@ pub fn merge(floor: Plan, other: Plan, request: Request) -> Merged {
 
   wanted = copying.layers_used_by(other.symbols, is_used, added)
   layers = merge_layers(floor.layers, other.layers, wanted.keys().sorted(), edit notes)
-  prove copying.used_only_on(other.symbols, is_used, layers)
+  proof copying.defines_those_used(other.symbols, is_used, layers)
   prove plan.parts_only_on(floor.symbols, layers)
   prove plan.only_on(added, layers)
   Merged { floor: Plan.new(layers, symbols, floor.placements + added), notes }
@@ -84,6 +105,29 @@ pub spec fn requested(other: Plan, request: Request, search: Search) -> Int {
     else return found_among(other.symbols, other.placements, request.pose.frame(), search)
   id = other.symbols.find_where(symbol => symbol.name == name) else return 0
   layout.found_in(other.symbols, id, request.pose.frame(), search)
+}
+
+// Each layer has this plan's setting, or else the other's.
+pub spec fn joint_search(floor: Plan, other: Plan, piece: Piece) -> Search {
+  Search { piece, layers: SpecMap.of(other.layers).union(SpecMap.of(floor.layers)), spot: none }
+}
+
+// If two plans agree about the layers that they share, importing one into the other adds up their
+// counts, wherever it's put.
+pub proof fn adds_up_the_counts(floor: Plan, other: Plan, pose: Pose, piece: Piece) {
+  require every name: Name {
+    if floor.layers.has(name) and other.layers.has(name) {
+      floor.layers.get(name) == other.layers.get(name)
+    }
+  }
+
+  claim if merge(floor, other, Request { pose }) returns merged {
+    needed(merged.floor, piece) == needed(floor, piece) + needed(other, piece)
+  }
+
+  joint = joint_search(floor, other, piece)
+  layout.other_layers_are_ignored(other, search_for(other, piece), joint)
+  layout.placements_anywhere(other.symbols, other.placements, pose.frame(), origin(), joint)
 }
 
 fn arrangement(other: Plan, symbol: Name?) -> List<Placement> {
@@ -157,7 +201,12 @@ fn merge_layers(
   edit notes: List<Text>,
 ) -> Map<Name, Visibility> {
   claim every name, visibility in ours { result.get(name) == visibility }
-  claim every name: Name { result.has(name) == (ours.has(name) or wanted.has(name)) }
+  claim every name: Name {
+    if not ours.has(name) {
+      result.get(name)
+        == if wanted.has(name) { theirs.get(name) else Visibility.shown } else { none }
+    }
+  }
 
   var layers = copy ours
   for name in wanted {

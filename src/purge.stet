@@ -23,7 +23,7 @@ pub fn purge(floor: Plan) -> Plan {
   in_use = copying.layers_used_by(floor.symbols, is_used, floor.placements)
   var layers = copy floor.layers
   layers.retain((name, _) => in_use.has(name))
-  prove copying.used_only_on(floor.symbols, is_used, layers)
+  proof copying.defines_those_used(floor.symbols, is_used, layers)
 
   var kept = List<Symbol>(), new_ids = List<Size?>.filled(floor.symbols.size, none)
   for id, symbol in floor.symbols {
