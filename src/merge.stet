@@ -21,6 +21,14 @@ pub NoSuchSymbol is Shown {
 }
 
 pub fn merge(floor: Plan, other: Plan, request: Request) -> Merged {
+  // It's refused just if there's no such symbol, or if a position wouldn't fit.
+  claim fails
+    == if request.symbol is some(name) {
+      every symbol in other.symbols { symbol.name != name }
+    } else {
+      nesting.any_out_of_range(other.placements, request.pose)
+    }
+
   // The floor has what it had, and the arrangement as it was drawn, and nothing else.
   claim if succeeds {
     every search: Search {

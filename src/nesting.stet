@@ -14,7 +14,7 @@ pub TooFar is Shown {
 // placed directly on the floor.
 pub fn lift(parts: [Placement], pose: Pose, layers: [Name]) -> List<Placement> {
   claim if succeeds { are_lifted(parts, pose, layers, result) }
-  claim if fails { any_out_of_range(parts, pose) }
+  claim fails == any_out_of_range(parts, pose)
 
   var lifted = List<Placement>()
   for at, part in parts {
