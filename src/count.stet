@@ -1,6 +1,8 @@
 // Counts the furniture that a plan needs.
-import ./layout { Search, found_among, found_at, found_in, origin, search_for }
-import ./plan { Piece, Placement, Plan, Symbol }
+part lemmas/count
+
+import ./layout { found_among, found_in, is_visible, needed, origin, search_for, times_placed }
+import ./plan { Piece, Placement, Plan }
 
 pub data TooMany {}
 
@@ -13,31 +15,53 @@ pub TooMany is Shown {
 // Each symbol is visited once, however often it's placed, and passes its own total on to its parts.
 pub fn furniture(floor: Plan) -> Map<Piece, Int> {
   claim if succeeds {
-    every piece: Piece { (result.get(piece) else 0) == layout.needed(floor, piece) }
+    every piece: Piece { (result.get(piece) else 0) == needed(floor, piece) }
   }
 
+  // There's no row for a piece that isn't needed.
+  claim if succeeds {
+    every _, number in result { number > 0 }
+  }
+
+  // It's refused just if some piece, or some symbol, stands there too many times for an Int.
+  claim succeeds == is_countable(floor)
+
   var uses_of = List.filled(floor.symbols.size, 0), counts = Map<Piece, Int>()
+  proof none_held(floor, uses_of, floor.symbols.size)
+  proof on_the_floor(floor)
   add_uses(floor, edit uses_of, floor.placements, 1, floor.symbols.size)
   for id in reverse 0..floor.symbols.size {
+    invariant uses_of.size == floor.symbols.size and every uses in uses_of { uses >= 0 }
+    invariant every _, number in counts { number > 0 }
     invariant every piece: Piece {
-      (counts.get(piece) else 0) + held(floor.symbols, uses_of, id, search_for(floor, piece))
-        == layout.needed(floor, piece)
+      (counts.get(piece) else 0) + held(floor, uses_of, id, :piece(piece)) == needed(floor, piece)
+    }
+
+    invariant every target: Size {
+      if target < id {
+        held(floor, uses_of, id, :symbol(target)) == times_placed(floor, target)
+      }
+    }
+
+    invariant every target in id..floor.symbols.size {
+      times_placed(floor, target) <= Int.max_value()
     }
 
     times = uses_of[id]
+    proof not_held_earlier(floor, uses_of, id, id)
+    prove times == times_placed(floor, id)
     if times == 0 { continue }
     match floor.symbols[id].body {
       :furniture(piece) => {
+        prove (counts.get(piece) else 0) + times <= needed(floor, piece) by {
+          at_least(floor, uses_of, id, :piece(piece))
+        }
+
         counts[piece] = (counts.get(piece) else 0).checked_add(times) else fail TooMany {}
       }
       :group(parts) => {
+        proof open_group(floor, id, parts)
         add_uses(floor, edit uses_of, parts, times, id)
-        prove every piece: Piece {
-          found_in(floor.symbols, id, origin(), search_for(floor, piece))
-            == found_among(floor.symbols, parts, origin(), search_for(floor, piece))
-        } by {
-          layout.open_group(floor.symbols, id, parts, origin(), search_for(floor, piece))
-        }
       }
     }
   }
@@ -45,75 +69,50 @@ pub fn furniture(floor: Plan) -> Map<Piece, Int> {
   counts
 }
 
+pub spec fn is_countable(floor: Plan) -> Bool {
+  (every piece: Piece { needed(floor, piece) <= Int.max_value() })
+    and every id in 0..floor.symbols.size { times_placed(floor, id) <= Int.max_value() }
+}
+
 // Records that the visible placements, all of symbols below `end`, each occur this many times.
 fn add_uses(floor: Plan, edit uses_of: List<Int>, placements: [Placement], times: Int, end: Size) {
-  proved require plan.only_places(placements, end), end <= uses_of.size
-  claim uses_of.size == old uses_of.size
+  proved require plan.only_places(placements, end), end <= uses_of.size == floor.symbols.size
+  proved require times > 0, every uses in uses_of { uses >= 0 }
+  claim uses_of.size == old uses_of.size and every uses in uses_of { uses >= 0 }
   claim if succeeds {
-    every piece: Piece {
-      held(floor.symbols, uses_of, end, search_for(floor, piece))
-        == held(floor.symbols, old uses_of, end, search_for(floor, piece))
-          + times * found_among(floor.symbols, placements, origin(), search_for(floor, piece))
+    every thing: Thing {
+      held(floor, uses_of, end, thing)
+        == held(floor, old uses_of, end, thing) + times * amount_among(floor, placements, thing)
+    }
+  }
+
+  claim if fails {
+    any placement in placements {
+      held(floor, old uses_of, end, :symbol(placement.symbol))
+          + times * amount_among(floor, placements, :symbol(placement.symbol))
+        > Int.max_value()
     }
   }
 
   for at, placement in placements {
-    invariant uses_of.size == old uses_of.size
-    invariant every piece: Piece {
-      held(floor.symbols, uses_of, end, search_for(floor, piece))
-        == held(floor.symbols, old uses_of, end, search_for(floor, piece))
-          + times * found_among(floor.symbols, placements[..at], origin(), search_for(floor, piece))
+    invariant uses_of.size == old uses_of.size and every uses in uses_of { uses >= 0 }
+    invariant every thing: Thing {
+      held(floor, uses_of, end, thing)
+        == held(floor, old uses_of, end, thing)
+          + times * amount_among(floor, placements[..at], thing)
     }
 
     if placement.layers.any(layer => floor.layers.get(layer) == :hidden) { continue }
     spec before = uses_of
+    spec own = Thing.symbol(placement.symbol)
+    proof at_least(floor, uses_of, end, own)
+    prove amount_among(floor, placements, own) >= amount_among(floor, placements[..at], own) + 1
     uses_of[placement.symbol] = uses_of[placement.symbol].checked_add(times) else fail TooMany {}
-    prove every piece: Piece {
-      held(floor.symbols, uses_of, end, search_for(floor, piece))
-        == held(floor.symbols, before, end, search_for(floor, piece))
-          + times * found_at(floor.symbols, placement, origin(), search_for(floor, piece))
+    prove every thing: Thing {
+      held(floor, uses_of, end, thing)
+        == held(floor, before, end, thing) + times * amount(floor, placement.symbol, thing)
     } by {
-      one_more(
-        floor.symbols,
-        before,
-        uses_of,
-        end,
-        placement.symbol,
-        times,
-        search_for(floor, piece),
-      )
-      layout.anywhere(
-        floor.symbols,
-        placement.symbol,
-        origin(),
-        origin().around(placement.pose.frame()),
-        search_for(floor, piece),
-      )
+      one_more(floor, before, uses_of, end, placement.symbol, times, thing)
     }
   }
-}
-
-// What the uses of the first `end` symbols add up to.
-spec fn held(symbols: [Symbol], uses_of: [Int], end: Int, search: Search) -> Int {
-  if not 0 < end <= uses_of.size { return 0 }
-  held(symbols, uses_of, end - 1, search)
-    + uses_of[end - 1] * found_in(symbols, end - 1, origin(), search)
-}
-
-proof fn one_more(
-  symbols: [Symbol],
-  before: [Int],
-  after: [Int],
-  end: Int,
-  id: Int,
-  times: Int,
-  search: Search,
-) {
-  require 0 <= id < before.size, 0 <= end <= before.size
-  require after == before.with_item_at(id, before[id] + times)
-  claim held(symbols, after, end, search)
-    == held(symbols, before, end, search)
-      + if id < end { times * found_in(symbols, id, origin(), search) } else { 0 }
-
-  if end > 0 { one_more(symbols, before, after, end - 1, id, times, search) }
 }

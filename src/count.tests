@@ -43,6 +43,18 @@ test "a huge count is exact, and one that's too large is refused" {
   expect chairs_in("furniture seat 450x450 chair\n{seats}place s62") fails TooMany {}
 }
 
+test "the limit is the largest Int, and only what's placed and visible counts toward it" {
+  all_levels = List.filled_by(63, level => "place s{level}\n").join("")
+  expect chairs_in("{doublings(62)}{all_levels}") == Int.max_value()
+  expect chairs_in("{doublings(62)}{all_levels}place chair") fails TooMany {}
+  expect chairs_in("layer off hidden\n{doublings(70)}place s70 on off\nplace chair") == 1
+
+  // A symbol that holds no furniture has the same limit.
+  empty = doublings(63).replace("place chair\n", "")
+  expect chairs_in("{empty}place s62") == 0
+  expect chairs_in("{empty}place s63") fails TooMany {}
+}
+
 test "the count agrees with visiting every piece" (recipe: model.Recipe) {
   floor = recipe.plan()
   expect furniture(floor) == model.counts(floor)

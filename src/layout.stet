@@ -62,6 +62,44 @@ pub spec fn found_in(symbols: [Symbol], id: Int, frame: Frame, search: Search) -
   }
 }
 
+// How many times the symbol `target` stands on the floor, at any depth, and isn't hidden.
+pub spec fn times_placed(floor: Plan, target: Int) -> Int {
+  times_among(floor.symbols, floor.placements, SpecMap.of(floor.layers), target)
+}
+
+pub spec fn times_among(
+  symbols: [Symbol],
+  placements: [Placement],
+  settings: SpecMap<Name, Visibility>,
+  target: Int,
+) -> Int {
+  claim result >= 0
+  decreases (symbols.size, 1)
+
+  placements.sum(placement => {
+    if is_visible(placement.layers, settings) {
+      times_in(symbols, placement.symbol, settings, target)
+    } else {
+      0
+    }
+  })
+}
+
+pub spec fn times_in(
+  symbols: [Symbol],
+  id: Int,
+  settings: SpecMap<Name, Visibility>,
+  target: Int,
+) -> Int {
+  claim result >= 0
+  decreases (symbols.size, 0)
+
+  if not 0 <= target <= id < symbols.size { return 0 }
+  if id == target { return 1 }
+  :group(parts) = symbols[id].body else return 0
+  times_among(symbols[..id], parts, settings, target)
+}
+
 pub spec fn is_visible(layers: [Name], settings: SpecMap<Name, Visibility>) -> Bool {
   every layer in layers { settings.get(layer) != Visibility.hidden }
 }
