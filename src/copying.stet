@@ -1,6 +1,7 @@
 // Copies symbols from one list to another, as purging and importing both do.
+import ./contents { are_same }
 import ./geometry { Frame }
-import ./layout { Search, found_among, found_at, found_in }
+import ./layout { Search, found_among }
 import ./plan { Body, Name, Placement, Symbol, Visibility, are_renumbered, is_ordered, only_places }
 
 // Returns a flag for each symbol, which is set if these placements use it at any depth. A hidden
@@ -91,25 +92,14 @@ pub fn copy_symbol(
 
   new_id = to.size
   to.push(Symbol { name, body: from[id].body.renumbered(new_ids) })
-  proof copy_is_alike(from, id, new_ids, to[new_id].body, to, new_id)
+  proof copy_is_same(from, id, new_ids, to[new_id].body, to, new_id)
   new_ids[id] = new_id
 }
 
-// Wherever the two symbols are placed, and however the layers are set, they put the same furniture
-// in the same spots.
-pub spec fn are_alike(symbols: [Symbol], id: Int, others: [Symbol], other_id: Int) -> Bool {
-  opaque
-  every frame: Frame {
-    every search: Search {
-      found_in(symbols, id, frame, search) == found_in(others, other_id, frame, search)
-    }
-  }
-}
-
-// Each symbol of `from` that has a new id is like the symbol of `to` that has that id.
+// Each symbol of `from` that has a new id matches the symbol of `to` that has that id.
 pub spec fn is_faithful(from: [Symbol], new_ids: [Size?], to: [Symbol]) -> Bool {
   new_ids.size == from.size and every id in 0..from.size {
-    if new_ids[id] is some(new_id) { new_id < to.size and are_alike(from, id, to, new_id) }
+    if new_ids[id] is some(new_id) { new_id < to.size and are_same(from, id, to, new_id) }
   }
 }
 
@@ -133,7 +123,8 @@ pub proof fn renumbered_stay_put(
   if placements.size > 0 {
     last = placements.size - 1
     renumbered_stay_put(from, placements[..last], new_ids, to, copies[..last], frame, search)
-    prove are_alike(from, placements[last].symbol, to, copies[last].symbol)
+    inner = frame.around(placements[last].pose.frame())
+    contents.same_look_alike(from, placements[last].symbol, to, copies[last].symbol, inner, search)
   }
 }
 
@@ -144,8 +135,8 @@ pub spec fn is_reordered(before: Body, after: Body) -> Bool {
   }
 }
 
-// A symbol is like its renumbered copy, whatever the order of the copy's parts.
-pub proof fn copy_is_alike(
+// A symbol matches its renumbered copy, whatever the order of the copy's parts.
+pub proof fn copy_is_same(
   from: [Symbol],
   id: Int,
   new_ids: [Size?],
@@ -156,37 +147,25 @@ pub proof fn copy_is_alike(
   require is_ordered(from), is_ordered(to), is_faithful(from, new_ids, to)
   require 0 <= id < from.size, 0 <= new_id < to.size
   require plan.is_renumbered(from[id].body, new_ids, body), is_reordered(body, to[new_id].body)
-  claim are_alike(from, id, to, new_id)
+  claim are_same(from, id, to, new_id)
 
   if from[id].body is :group(parts)
       and body is :group(copies)
       and to[new_id].body is :group(reordered) {
-    prove every frame: Frame {
-      every search: Search {
-        found_in(from, id, frame, search) == found_in(to, new_id, frame, search)
-      }
+    prove every i in 0..parts.size {
+      contents.are_partners(from[..id], parts[i], to[..new_id], copies[i])
     } by {
-      layout.open_group(from, id, parts, frame, search)
-      renumbered_stay_put(from, parts, new_ids, to, copies, frame, search)
-
-      // The order of the parts doesn't change what they add up to.
-      permutation_sum(copies, reordered, part => found_at(to, part, frame, search))
-
-      // And they add up to the copy.
-      layout.open_group(to, new_id, reordered, frame, search)
+      prove copies[i].symbol < new_id
+      contents.later_symbols_are_ignored(
+        from[..id],
+        from,
+        parts[i].symbol,
+        to[..new_id],
+        to,
+        copies[i].symbol,
+      )
     }
-  }
-}
 
-// Two symbols that are like a third are like each other.
-pub proof fn both_alike(
-  first: [Symbol],
-  a: Int,
-  second: [Symbol],
-  b: Int,
-  third: [Symbol],
-  c: Int,
-) {
-  require are_alike(first, a, third, c), are_alike(second, b, third, c)
-  claim are_alike(first, a, second, b)
+    contents.in_any_order(from[..id], parts, to[..new_id], copies, reordered)
+  }
 }

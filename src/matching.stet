@@ -1,9 +1,6 @@
-// Finds the symbols that two plans have in common.
-//
-// Two pieces of furniture match if they have the same description and shape. Two groups match if
-// their parts pair off, in any order, with the same poses and layers and with symbols that match.
-// The names of symbols play no part.
-import ./copying { are_alike, is_faithful }
+// Finds the symbols that two plans have in common. src/contents.stet says what a match is.
+import ./contents { are_same }
+import ./copying { is_faithful }
 import ./plan { Body, Name, Symbol, is_ordered }
 
 // Returns, for each of their symbols, one of ours that matches it, if there is one. Of several, it
@@ -31,7 +28,8 @@ pub fn find_matches(ours: [Symbol], theirs: [Symbol]) -> List<Size?> {
   for id, symbol in theirs {
     number = their_numbers[id] else panic("every symbol has been numbered")
     found = named.get((number, symbol.name)) else first.get(number) else continue
-    proof copying.both_alike(theirs, id, ours, found, catalog.entries, number)
+    proof contents.symmetric(ours, found, catalog.entries, number)
+    proof contents.transitive(theirs, id, catalog.entries, number, ours, found)
     matches[id] = found
   }
 
@@ -55,7 +53,7 @@ fn Catalog.number_all(edit self, symbols: [Symbol]) -> List<Size?> {
 
     body = symbol.body.renumbered(numbers)
     number = @number_of(symbol.name, with_sorted_parts(body))
-    proof copying.copy_is_alike(symbols, id, numbers, body, @entries, number)
+    proof copying.copy_is_same(symbols, id, numbers, body, @entries, number)
     numbers[id] = number
   }
 

@@ -1,4 +1,5 @@
 // Imports an arrangement from another plan.
+import ./contents { are_same }
 import ./copying { is_faithful }
 import ./geometry { Pose }
 import ./layout { Search, found_among, found_on_floor, is_visible, needed, origin, search_for }
@@ -35,6 +36,16 @@ pub fn merge(floor: Plan, other: Plan, request: Request) -> Merged {
       found_on_floor(result.floor, search)
         == found_on_floor(floor, search) + requested(other, request, search)
     }
+  }
+
+  // What's placed has the full contents that it had in the other plan, whether it merged or not.
+  claim if succeeds {
+    keeps_contents(
+      other,
+      request.symbol,
+      result.floor.symbols,
+      result.floor.placements[floor.placements.size..],
+    )
   }
 
   // What was there keeps its name, its contents and its number.
@@ -113,6 +124,24 @@ pub spec fn requested(other: Plan, request: Request, search: Search) -> Int {
     else return found_among(other.symbols, other.placements, request.pose.frame(), search)
   id = other.symbols.find_where(symbol => symbol.name == name) else return 0
   layout.found_in(other.symbols, id, request.pose.frame(), search)
+}
+
+// `added` places, in order, a match for each symbol that was asked for.
+pub spec fn keeps_contents(
+  other: Plan,
+  asked: Name?,
+  symbols: [Symbol],
+  added: [Placement],
+) -> Bool {
+  if asked is some(name) {
+    added.size == 1 and every id, symbol in other.symbols {
+      if symbol.name == name { are_same(other.symbols, id, symbols, added[0].symbol) }
+    }
+  } else {
+    added.size == other.placements.size and every i, placement in other.placements {
+      are_same(other.symbols, placement.symbol, symbols, added[i].symbol)
+    }
+  }
 }
 
 // Each layer has this plan's setting, or else the other's.

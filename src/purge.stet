@@ -1,4 +1,5 @@
 // Removes the definitions that a plan doesn't use.
+import ./contents
 import ./copying
 import ./layout { Search, found_among, found_on_floor, needed, origin, search_for }
 import ./plan { Name, Piece, Placement, Plan, Symbol, Visibility }
@@ -7,6 +8,11 @@ pub fn purge(floor: Plan) -> Plan {
   // Nothing moves, appears or disappears, however the layers are set.
   claim every search: Search {
     found_on_floor(result, search) == found_on_floor(floor, search)
+  }
+
+  // Each placement keeps its number, its pose, its layers and its symbol's full contents.
+  claim result.placements.size == floor.placements.size and every i, placement in floor.placements {
+    contents.are_partners(floor.symbols, placement, result.symbols, result.placements[i])
   }
 
   // A layer that stays keeps its setting.
