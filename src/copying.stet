@@ -89,6 +89,8 @@ pub fn copy_symbol(
   claim is_ordered(to) and is_faithful(from, new_ids, to)
   claim to.size == old to.size + 1 and to[..old to.size] == old to and to[old to.size].name == name
   claim plan.is_renumbered(from[id].body, old new_ids, to[old to.size].body)
+  claim new_ids[id] == old to.size
+    and every each in 0..from.size { each == id or new_ids[each] == (old new_ids)[each] }
 
   new_id = to.size
   to.push(Symbol { name, body: from[id].body.renumbered(new_ids) })

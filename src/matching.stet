@@ -1,13 +1,16 @@
 // Finds the symbols that two plans have in common. src/contents.stet says what a match is.
+part lemmas/matching
+
 import ./contents { are_same }
 import ./copying { is_faithful }
-import ./plan { Body, Name, Symbol, is_ordered }
+import ./plan { Body, Name, Placement, Symbol, is_ordered }
 
 // Returns, for each of their symbols, one of ours that matches it, if there is one. Of several, it
 // takes the one with the same name, or else the first.
 pub fn find_matches(ours: [Symbol], theirs: [Symbol]) -> List<Size?> {
   proved require is_ordered(ours), is_ordered(theirs)
   claim is_faithful(theirs, result, ours)
+  claim every id in 0..theirs.size { is_best_match(ours, theirs, id, result[id]) }
 
   var catalog = Catalog {}
   our_numbers = catalog.number_all(ours)
@@ -18,7 +21,15 @@ pub fn find_matches(ours: [Symbol], theirs: [Symbol]) -> List<Size?> {
   var first = Map<Size?, Size>(), named = Map<(Size?, Name), Size>()
   for id in reverse 0..ours.size {
     invariant every number, each in first { each < ours.size and our_numbers[each] == number }
-    invariant every key, each in named { each < ours.size and our_numbers[each] == key.0 }
+    invariant every key, each in named {
+      each < ours.size and our_numbers[each] == key.0 and ours[each].name == key.1
+    }
+
+    invariant every each in id..ours.size {
+      first.get(our_numbers[each]) is some(found)
+        and id <= found <= each
+        and named.has((our_numbers[each], ours[each].name))
+    }
 
     first[our_numbers[id]] = id
     named[(our_numbers[id], ours[id].name)] = id
@@ -26,7 +37,17 @@ pub fn find_matches(ours: [Symbol], theirs: [Symbol]) -> List<Size?> {
 
   var matches = List<Size?>.filled(theirs.size, none)
   for id, symbol in theirs {
+    invariant matches.size == theirs.size
+      and every each in id..theirs.size { matches[each] is none }
+    invariant every each in 0..id { is_best_match(ours, theirs, each, matches[each]) }
+
     number = their_numbers[id] else panic("every symbol has been numbered")
+    prove every each in 0..ours.size {
+      if are_same(theirs, id, ours, each) { our_numbers[each] == number }
+    } by {
+      one_number(catalog.entries, theirs, id, number, ours, each, our_numbers[each] else 0)
+    }
+
     found = named.get((number, symbol.name)) else first.get(number) else continue
     proof contents.symmetric(ours, found, catalog.entries, number)
     proof contents.transitive(theirs, id, catalog.entries, number, ours, found)
@@ -36,20 +57,37 @@ pub fn find_matches(ours: [Symbol], theirs: [Symbol]) -> List<Size?> {
   matches
 }
 
+// If any of ours matches their symbol `id`, one is chosen, by its name or else by its position.
+pub spec fn is_best_match(ours: [Symbol], theirs: [Symbol], id: Int, chosen: Size?) -> Bool {
+  every each in 0..ours.size {
+    if are_same(theirs, id, ours, each) {
+      chosen is some(found)
+        and found < ours.size
+        and (ours[found].name == theirs[id].name
+          or (ours[each].name != theirs[id].name and found <= each))
+    }
+  }
+}
+
 // Holds each distinct body once. A group's parts refer to earlier entries, so comparing two bodies
 // compares their full contents, without expanding them.
 type Catalog { entries: List<Symbol> = [], numbers: Map<Body, Size> = Map() }
   claim is_ordered(@entries)
   claim every body, number in @numbers { number < @entries.size and @entries[number].body == body }
+  claim every number, entry in @entries {
+    @numbers.get(entry.body) == number and has_sorted_parts(entry.body)
+  }
 
 // Returns the entry for each symbol, adding those that are new.
 fn Catalog.number_all(edit self, symbols: [Symbol]) -> List<Size?> {
   proved require is_ordered(symbols)
   claim is_faithful(symbols, result, @entries) and (old @entries).is_prefix_of(@entries)
+  claim every number in result { number is not none }
 
   var numbers = List<Size?>.filled(symbols.size, none)
   for id, symbol in symbols {
     invariant is_faithful(symbols, numbers, @entries) and (old @entries).is_prefix_of(@entries)
+    invariant every each in 0..id { numbers[each] is not none }
 
     body = symbol.body.renumbered(numbers)
     number = @number_of(symbol.name, with_sorted_parts(body))
@@ -62,6 +100,7 @@ fn Catalog.number_all(edit self, symbols: [Symbol]) -> List<Size?> {
 
 fn Catalog.number_of(edit self, name: Name, body: Body) -> Size {
   proved require if body is :group(parts) { plan.only_places(parts, @entries.size) }
+  proved require has_sorted_parts(body)
   claim result < @entries.size and @entries[result].body == body
   claim (old @entries).is_prefix_of(@entries)
 
@@ -73,7 +112,7 @@ fn Catalog.number_of(edit self, name: Name, body: Body) -> Size {
 }
 
 fn with_sorted_parts(body: Body) -> Body {
-  claim copying.is_reordered(body, result)
+  claim copying.is_reordered(body, result) and has_sorted_parts(result)
 
   match body {
     :furniture(_) => body

@@ -48,6 +48,9 @@ pub fn merge(floor: Plan, other: Plan, request: Request) -> Merged {
     )
   }
 
+  // A true match does merge: no symbol is added that matches one that was there.
+  claim if succeeds { adds_no_match(floor.symbols, result.floor.symbols) }
+
   // What was there keeps its name, its contents and its number.
   claim if succeeds {
     floor.symbols.is_prefix_of(result.floor.symbols)
@@ -144,6 +147,12 @@ pub spec fn keeps_contents(
   }
 }
 
+pub spec fn adds_no_match(before: [Symbol], after: [Symbol]) -> Bool {
+  every added in before.size..after.size {
+    every id in 0..before.size { not are_same(after, added, before, id) }
+  }
+}
+
 // Each layer has this plan's setting, or else the other's.
 pub spec fn joint_search(floor: Plan, other: Plan, piece: Piece) -> Search {
   Search { piece, layers: SpecMap.of(other.layers).union(SpecMap.of(floor.layers)), spot: none }
@@ -183,6 +192,7 @@ fn add_symbols(
   proved require is_ordered(symbols), has_distinct_names(symbols), is_ordered(theirs)
   claim is_ordered(symbols) and has_distinct_names(symbols) and (old symbols).is_prefix_of(symbols)
   claim is_faithful(theirs, result, symbols)
+  claim adds_no_match(old symbols, symbols)
   claim every layers: Map<Name, Visibility> {
     if plan.parts_only_on(old symbols, layers) and copying.used_only_on(theirs, is_used, layers) {
       plan.parts_only_on(symbols, layers)
@@ -194,6 +204,11 @@ fn add_symbols(
   their_names = Set.of(theirs.map(symbol => symbol.name))
   for id, symbol in theirs {
     invariant every each in symbols { taken.has(each.name) }
+    invariant (old symbols).is_prefix_of(symbols) and adds_no_match(old symbols, symbols)
+    invariant new_ids.size == theirs.size and every later in id..theirs.size {
+      matching.is_best_match(old symbols, theirs, later, new_ids[later])
+    }
+
     invariant every layers: Map<Name, Visibility> {
       if plan.parts_only_on(old symbols, layers) and copying.used_only_on(theirs, is_used, layers) {
         plan.parts_only_on(symbols, layers)
@@ -209,10 +224,34 @@ fn add_symbols(
     name = free_name(symbol.name, taken, their_names)
     if name != symbol.name { notes.push("renamed '{symbol.name}' to '{name}'") }
     taken.add(name)
+    spec before = symbols
     copying.copy_symbol(theirs, id, name, edit symbols, edit new_ids)
+    proof one_more_without_match(old symbols, before, symbols, theirs, id)
   }
 
   new_ids
+}
+
+proof fn one_more_without_match(
+  ours: [Symbol],
+  before: [Symbol],
+  after: [Symbol],
+  theirs: [Symbol],
+  id: Int,
+) {
+  require adds_no_match(ours, before), before.is_prefix_of(after), after.size == before.size + 1
+  require are_same(theirs, id, after, before.size), matching.is_best_match(ours, theirs, id, none)
+  claim adds_no_match(ours, after)
+
+  prove every added in ours.size..after.size {
+    every each in 0..ours.size { not are_same(after, added, ours, each) }
+  } by {
+    if added < before.size {
+      contents.later_symbols_are_ignored(before, after, added, ours, ours, each)
+    } else if are_same(after, added, ours, each) {
+      contents.transitive(theirs, id, after, added, ours, each)
+    }
+  }
 }
 
 // Returns the name itself if it's free, or else the first of NAME-2, NAME-3 and so on that is. It

@@ -2,7 +2,7 @@
 part of contents
 
 // Where the last part's partner is.
-spec fn partner_of_last(
+pub spec fn partner_of_last(
   symbols: [Symbol],
   parts: [Placement],
   others: [Symbol],
