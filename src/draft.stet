@@ -26,6 +26,14 @@ pub Flaw is Shown {
 }
 
 pub fn Draft.to_plan(take self) -> Plan {
+  // A draft that already keeps every rule of a plan is accepted as it is.
+  claim if (old self).keeps_the_rules() {
+    succeeds
+      and identical(result.layers, old @layers)
+      and result.symbols == old @symbols
+      and result.placements == old @placements
+  }
+
   @check_references(@placements)
   for id, symbol in @symbols {
     invariant plan.parts_only_on(@symbols[..id], @layers)
@@ -41,6 +49,14 @@ pub fn Draft.to_plan(take self) -> Plan {
   Plan.new(@layers, @symbols, @placements)
 }
 
+pub spec fn Draft.keeps_the_rules(self) -> Bool {
+  plan.is_ordered(@symbols)
+    and plan.has_distinct_names(@symbols)
+    and plan.only_places(@placements, @symbols.size)
+    and plan.only_on(@placements, @layers)
+    and plan.parts_only_on(@symbols, @layers)
+}
+
 fn Draft.check_references(self, placements: [Placement]) {
   claim succeeds
     == (plan.only_places(placements, @symbols.size) and plan.only_on(placements, @layers))
@@ -54,7 +70,7 @@ fn Draft.check_references(self, placements: [Placement]) {
 }
 
 fn check_names(symbols: [Symbol]) {
-  claim if succeeds { plan.has_distinct_names(symbols) }
+  claim succeeds == plan.has_distinct_names(symbols)
 
   var seen = Set<Name>()
   for symbol in symbols {

@@ -21,19 +21,43 @@ pub Unreadable is Shown {
 pub fn has_signature(file: [u8]) -> Bool { file.starts_with(signature) }
 
 pub fn encode(floor: Plan) -> List<u8> {
+  // No plan that's saved is refused when it's read, and it reads back as it was.
+  claim decode(result) never fails
+  claim if decode(result) returns read_back { read_back == floor }
+
   encode_draft(Draft { layers: floor.layers, symbols: floor.symbols, placements: floor.placements })
 }
 
 fn encode_draft(contents: Draft) -> List<u8> {
+  claim holds(result, contents)
+
   var file = concat([signature, bytes.encode(contents)])
   file.put_le32(crc.crc32(0, file))
   file
 }
 
 pub fn decode(file: [u8]) -> Plan {
+  claim every contents: Draft {
+    if holds(file, contents) and contents.keeps_the_rules() {
+      succeeds
+        and result.layers == contents.layers
+        and result.symbols == contents.symbols
+        and result.placements == contents.placements
+    }
+  }
+
   if not has_signature(file) { fail Unreadable.not_a_plan }
   end = file.size - checksum_size
   if end < signature.size or file.le32(end) != crc.crc32(0, file[..end]) { fail Unreadable.damaged }
-  contents = bytes.try_decode<Draft>(file[signature.size..end]) else fail Unreadable.damaged
-  contents.to_plan()
+  saved = bytes.try_decode<Draft>(file[signature.size..end]) else fail Unreadable.damaged
+  saved.to_plan()
+}
+
+// Whether this is a whole file, with these contents.
+spec fn holds(file: [u8], contents: Draft) -> Bool {
+  end = file.size - checksum_size
+  end >= signature.size
+    and file[..signature.size] == signature
+    and bytes.spells(file[signature.size..end], contents)
+    and file.le32(end) == crc.crc32(0, file[..end])
 }
