@@ -9,19 +9,54 @@ import ./plan { Body, Name, Placement, Symbol, Visibility, are_renumbered, is_or
 pub fn used_by(symbols: [Symbol], placements: [Placement]) -> List<Bool> {
   proved require is_ordered(symbols), only_places(placements, symbols.size)
   claim result.size == symbols.size
+  claim are_flagged(placements, result) and parts_are_flagged(symbols, result, 0)
 
   var is_used = List.filled(symbols.size, false)
-  for placement in placements { is_used[placement.symbol] = true }
+  flag(edit is_used, placements)
   for id in reverse 0..symbols.size {
-    if not is_used[id] { continue }
-    for part in symbols[id].body.parts() { is_used[part.symbol] = true }
+    invariant is_used.size == symbols.size
+    invariant are_flagged(placements, is_used) and parts_are_flagged(symbols, is_used, id)
+
+    if is_used[id] { flag(edit is_used, symbols[id].body.parts()) }
   }
 
   is_used
 }
 
+fn flag(edit is_used: List<Bool>, placements: [Placement]) {
+  proved require only_places(placements, is_used.size)
+  claim is_used.size == old is_used.size
+    and every id in 0..is_used.size { is_used[id] == ((old is_used)[id] or places(placements, id)) }
+
+  for placement in placements { is_used[placement.symbol] = true }
+}
+
+pub spec fn places(placements: [Placement], id: Int) -> Bool {
+  any placement in placements { placement.symbol == id }
+}
+
+pub spec fn are_flagged(placements: [Placement], is_used: [Bool]) -> Bool {
+  every placement in placements { is_used.get(placement.symbol) == true }
+}
+
+// Whether each flagged symbol from `start` on has all its parts flagged.
+pub spec fn parts_are_flagged(symbols: [Symbol], is_used: [Bool], start: Size) -> Bool {
+  every id in start..symbols.size {
+    if is_used.get(id) == true and symbols[id].body is :group(parts) { are_flagged(parts, is_used) }
+  }
+}
+
+// Whether each flagged symbol before `end` has been given a new id.
+pub spec fn have_new_ids(is_used: [Bool], new_ids: [Size?], end: Int) -> Bool {
+  is_used.size == new_ids.size and end <= new_ids.size and every id in 0..end {
+    if is_used[id] { new_ids[id] is not none }
+  }
+}
+
 // The layers that these placements, and the parts of the flagged symbols, are on.
 pub fn layers_used_by(symbols: [Symbol], is_used: [Bool], placements: [Placement]) -> Set<Name> {
+  proved require is_used.size == symbols.size
+  claim never panics
   claim every layer: Name {
     result.has(layer) == (any_on(placements, layer) or any_part_on(symbols, is_used, layer))
   }
@@ -86,6 +121,11 @@ pub fn copy_symbol(
   edit new_ids: List<Size?>,
 ) {
   proved require is_ordered(from), is_ordered(to), is_faithful(from, new_ids, to), id < from.size
+  proved require if from[id].body is :group(parts) {
+    every part in parts { new_ids[part.symbol] is not none }
+  }
+
+  claim never panics
   claim is_ordered(to) and is_faithful(from, new_ids, to)
   claim to.size == old to.size + 1 and to[..old to.size] == old to and to[old to.size].name == name
   claim plan.is_renumbered(from[id].body, old new_ids, to[old to.size].body)

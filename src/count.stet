@@ -14,6 +14,8 @@ pub TooMany is Shown {
 
 // Each symbol is visited once, however often it's placed, and passes its own total on to its parts.
 pub fn furniture(floor: Plan) -> Map<Piece, Int> {
+  claim never panics
+
   claim if succeeds {
     every piece: Piece { (result.get(piece) else 0) == needed(floor, piece) }
   }

@@ -18,6 +18,8 @@ pub Refusal is Shown {
 
 // Replaces the placement that has this number, counting from 1, with its symbol's parts.
 pub fn explode(floor: Plan, number: Int) -> Plan {
+  claim never panics
+
   // Nothing moves, appears or disappears, however the layers are set.
   claim if succeeds {
     every search: Search {

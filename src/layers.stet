@@ -9,6 +9,8 @@ pub NoSuchLayer is Shown {
 }
 
 pub fn set(floor: Plan, names: [Name], visibility: Visibility) -> Plan {
+  claim never panics
+
   // It's refused just when a name isn't one of the plan's layers.
   claim succeeds == every name in names { floor.layers.has(name) }
 

@@ -9,6 +9,7 @@ import ./plan { Body, Name, Placement, Symbol, is_ordered }
 // takes the one with the same name, or else the first.
 pub fn find_matches(ours: [Symbol], theirs: [Symbol]) -> List<Size?> {
   proved require is_ordered(ours), is_ordered(theirs)
+  claim never panics
   claim is_faithful(theirs, result, ours)
   claim every id in 0..theirs.size { is_best_match(ours, theirs, id, result[id]) }
 
@@ -82,12 +83,17 @@ type Catalog { entries: List<Symbol> = [], numbers: Map<Body, Size> = Map() }
 fn Catalog.number_all(edit self, symbols: [Symbol]) -> List<Size?> {
   proved require is_ordered(symbols)
   claim is_faithful(symbols, result, @entries) and (old @entries).is_prefix_of(@entries)
+  claim never panics
   claim every number in result { number is not none }
 
   var numbers = List<Size?>.filled(symbols.size, none)
   for id, symbol in symbols {
     invariant is_faithful(symbols, numbers, @entries) and (old @entries).is_prefix_of(@entries)
     invariant every each in 0..id { numbers[each] is not none }
+
+    prove if symbol.body is :group(parts) {
+      every part in parts { numbers.get(part.symbol) is some(some(_)) }
+    }
 
     body = symbol.body.renumbered(numbers)
     number = @number_of(symbol.name, with_sorted_parts(body))

@@ -22,6 +22,9 @@ pub NoSuchSymbol is Shown {
 }
 
 pub fn merge(floor: Plan, other: Plan, request: Request) -> Merged {
+  // free_name would take 2^63 clashes to overflow.
+  claim never panics except [free_name]
+
   // It's refused just if there's no such symbol, or if a position wouldn't fit.
   claim fails
     == if request.symbol is some(name) {
@@ -86,6 +89,7 @@ pub fn merge(floor: Plan, other: Plan, request: Request) -> Merged {
   is_used = copying.used_by(other.symbols, chosen)
   var symbols = copy floor.symbols, notes = List<Text>()
   new_ids = add_symbols(edit symbols, other.symbols, is_used, edit notes)
+  prove every placement in chosen { new_ids.get(placement.symbol) is some(some(_)) }
   copies = plan.renumbered(chosen, new_ids)
   added = nesting.lift(copies, request.pose, request.layers)
 
@@ -190,9 +194,12 @@ fn add_symbols(
   edit notes: List<Text>,
 ) -> List<Size?> {
   proved require is_ordered(symbols), has_distinct_names(symbols), is_ordered(theirs)
+  proved require is_used.size == theirs.size, copying.parts_are_flagged(theirs, is_used, 0)
   claim is_ordered(symbols) and has_distinct_names(symbols) and (old symbols).is_prefix_of(symbols)
   claim is_faithful(theirs, result, symbols)
   claim adds_no_match(old symbols, symbols)
+  claim copying.have_new_ids(is_used, result, theirs.size)
+  claim never panics except [free_name]
   claim every layers: Map<Name, Visibility> {
     if plan.parts_only_on(old symbols, layers) and copying.used_only_on(theirs, is_used, layers) {
       plan.parts_only_on(symbols, layers)
@@ -204,6 +211,7 @@ fn add_symbols(
   their_names = Set.of(theirs.map(symbol => symbol.name))
   for id, symbol in theirs {
     invariant every each in symbols { taken.has(each.name) }
+    invariant copying.have_new_ids(is_used, new_ids, id)
     invariant (old symbols).is_prefix_of(symbols) and adds_no_match(old symbols, symbols)
     invariant new_ids.size == theirs.size and every later in id..theirs.size {
       matching.is_best_match(old symbols, theirs, later, new_ids[later])

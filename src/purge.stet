@@ -5,6 +5,8 @@ import ./layout { Search, found_among, found_on_floor, needed, origin, search_fo
 import ./plan { Name, Piece, Placement, Plan, Symbol, Visibility }
 
 pub fn purge(floor: Plan) -> Plan {
+  claim never panics
+
   // Nothing moves, appears or disappears, however the layers are set.
   claim every search: Search {
     found_on_floor(result, search) == found_on_floor(floor, search)
@@ -33,7 +35,7 @@ pub fn purge(floor: Plan) -> Plan {
 
   var kept = List<Symbol>(), new_ids = List<Size?>.filled(floor.symbols.size, none)
   for id, symbol in floor.symbols {
-    invariant plan.parts_only_on(kept, layers)
+    invariant plan.parts_only_on(kept, layers) and copying.have_new_ids(is_used, new_ids, id)
     invariant every each in kept {
       every later in id..floor.symbols.size { each.name != floor.symbols[later].name }
     }
