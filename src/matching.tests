@@ -1,4 +1,4 @@
-import ./model
+import ./model { spelled_out }
 import ./source
 
 const ours = """
@@ -43,17 +43,6 @@ test "any difference at any depth prevents a match" {
   expect match_for_row("450x400", "place c at 500,0\nplace c") is none
   change = each(" at 0,1", " turn 90", " mirror", " on rain", "\nplace c")
   expect match_for_row("450x450", "place c at 500,0\nplace c{change}") is none
-}
-
-// A symbol's full contents, written out.
-fn spelled_out(symbols: [Symbol], id: Int) -> Text {
-  match symbols[id].body {
-    :furniture(piece) => "{piece}"
-    :group(parts) => {
-      each_part = parts.map(part => "{part.pose} {part.layers} {spelled_out(symbols, part.symbol)}")
-      "({each_part.sorted().join(", ")})"
-    }
-  }
 }
 
 test "symbols match just when their contents are the same in full" (

@@ -1,6 +1,7 @@
 import ./count
 import ./model
 import ./plan_file
+import ./purge
 import ./source
 
 // A plan that places a row of one table, which has one chair of this size.
@@ -96,4 +97,53 @@ test "an import adds just the other plan's pieces, and a second adds no symbols"
   expect count.furniture(merged) == model.counts(merged)
   expect plan_file.decode(plan_file.encode(merged)) == merged
   expect merge(merged, theirs, request).floor.symbols == merged.symbols
+}
+
+test "an import brings just the symbols and layers that it needs, under the right names" (
+  a: model.Recipe,
+  b: model.Recipe,
+  outer: model.PartRecipe,
+) {
+  // A purged plan often lacks a layer that the other has.
+  ours = each(a.plan(), purge.purge(a.plan()))
+  theirs = b.plan()
+  asked: Size? = each(none, some(outer.symbol % theirs.symbols.size))
+  layers: List<Name> = each(outer.layer_names(), ["late"])
+  request = Request { symbol: asked.map(id => theirs.symbols[id].name), pose: outer.pose(), layers }
+  merged = merge(ours, theirs, request).floor
+
+  chosen: List<Placement> = if asked is some(symbol) {
+    [Placement { symbol }]
+  } else {
+    theirs.placements
+  }
+
+  added = model.flatten(theirs.symbols, chosen, model.matrix_of(request.pose), layers)
+  expect spelled(model.all_pieces(merged)) == spelled(model.all_pieces(ours) + added)
+
+  var settings = copy ours.layers
+  wanted = model.layers_reached(theirs.symbols, chosen).keys()
+  for layer in if chosen.is_empty() { wanted } else { wanted + layers } {
+    if not settings.has(layer) { settings[layer] = theirs.layers.get(layer) else :shown }
+  }
+
+  expect merged.layers == settings
+
+  var names = names_in(ours), all_contents = contents_in(ours)
+  reached = model.reached(theirs.symbols, chosen).map(placement => placement.symbol)
+  for id, symbol in theirs.symbols {
+    spelling = model.spelled_out(theirs.symbols, id)
+    if not reached.has(id) or contents_in(ours).has(spelling) { continue }
+    numbered = List.filled_by(12, n => Name("{symbol.name}-{n + 2}"))
+    free = numbered.filter(name => not names.has(name) and not names_in(theirs).has(name))
+    names.push(if names.has(symbol.name) { free[0] } else { symbol.name })
+    all_contents.push(spelling)
+  }
+
+  expect names_in(merged) == names
+  expect contents_in(merged) == all_contents
+}
+
+fn contents_in(floor: Plan) -> List<Text> {
+  List.filled_by(floor.symbols.size, id => model.spelled_out(floor.symbols, id))
 }

@@ -137,3 +137,25 @@ pub fn counts(floor: Plan) -> Map<Piece, Int> {
 
   totals
 }
+
+// Each placement at any depth, hidden or not, as often as it's reached.
+pub fn reached(symbols: [Symbol], placements: [Placement]) -> List<Placement> {
+  placements.flat_map(
+    placement => reached(symbols, symbols[placement.symbol].body.parts()) + [placement]
+  )
+}
+
+pub fn layers_reached(symbols: [Symbol], placements: [Placement]) -> Set<Name> {
+  Set.of(reached(symbols, placements).flat_map(placement => placement.layers))
+}
+
+// A symbol's full contents, written out.
+pub fn spelled_out(symbols: [Symbol], id: Int) -> Text {
+  match symbols[id].body {
+    :furniture(piece) => "{piece}"
+    :group(parts) => {
+      each_part = parts.map(part => "{part.pose} {part.layers} {spelled_out(symbols, part.symbol)}")
+      "({each_part.sorted().join(", ")})"
+    }
+  }
+}

@@ -33,18 +33,23 @@ test "what only an unused symbol uses goes too, and what's hidden stays" {
     == ["removed the symbol 'stool'", "removed the symbol 'bar'", "removed the layer 'spare'"]
 }
 
-fn names_reached(floor: Plan, placements: [Placement]) -> List<Name> {
-  placements.flat_map(placement => {
-    symbol = floor.symbols[placement.symbol]
-    names_reached(floor, symbol.body.parts()) + [symbol.name]
-  })
+fn contents_named(floor: Plan, name: Name) -> Text? {
+  model.spelled_out(floor.symbols, try floor.symbols.find_where(symbol => symbol.name == name))
 }
 
-test "just the symbols that are reached stay, and the floor is unchanged" (recipe: model.Recipe) {
+test "just the symbols and layers that are reached stay, and the floor is unchanged" (
+  recipe: model.Recipe,
+) {
   before = recipe.plan()
   after = purge(before)
+  reached = model.reached(before.symbols, before.placements)
   expect Set.of(after.symbols.map(symbol => symbol.name))
-    == Set.of(names_reached(before, before.placements))
+    == Set.of(reached.map(placement => before.symbols[placement.symbol].name))
+  expect Set.of(after.layers.keys()) == model.layers_reached(before.symbols, before.placements)
+  for symbol in after.symbols {
+    expect contents_named(after, symbol.name) == contents_named(before, symbol.name)
+  }
+
   expect model.all_pieces(after) == model.all_pieces(before)
   expect count.furniture(after) == model.counts(before)
   expect plan_file.decode(plan_file.encode(after)) == after
