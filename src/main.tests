@@ -3,6 +3,8 @@ import server/scenarios {
   CommandResult, check_all_or_nothing, check_concurrent, read_file, read_file_bytes, run_command,
   start_command, write_file,
 }
+import ./model { Standing }
+import ./plan { Visibility }
 
 const hall = """
   layer rain hidden
@@ -212,6 +214,11 @@ test "only a plan is ever replaced" with scenarios {
     expect run_command("build hall.txt -o hall.txt")
       == refusal("hall.txt: it isn't a floor plan file, so it won't be replaced")
     expect read_file("hall.txt") == hall
+
+    // An empty file holds nothing to lose.
+    write_file("empty", "")
+    expect run_command("build hall.txt -o empty").exit_code == 0
+    expect read_file_bytes("empty") == read_file_bytes("hall")
   })
 }
 
@@ -221,6 +228,117 @@ test "a count that's lost after the plan was saved has its own exit code" with s
     process.close_output()
     expect process.wait_for_exit(1m) == 3
     expect read_file_bytes("new") == read_file_bytes("hall")
+  })
+}
+
+type Step = bring(model.PartRecipe) | explode(model.Choice) | purge | toggle(model.Choice)
+type Steps = List<Step> where it.size <= 5
+
+// What a plan should hold, with no symbols in it.
+data Venue { pieces: List<Standing>, settings: Map<Name, Visibility> }
+
+fn saved_plan() -> Plan {
+  plan_file.decode(read_file_bytes("plan") else panic("it's been built"))
+}
+
+// Takes the step on the file `plan` and on the venue. `other` is what the file `other` holds.
+fn take_step(step: Step, other: Plan, edit venue: Venue) -> CommandResult {
+  before = saved_plan()
+  match step {
+    :bring(part) => {
+      added = model.flatten(
+        other.symbols,
+        other.placements,
+        model.matrix_of(part.pose()),
+        part.layer_names(),
+      )
+      venue.pieces.extend(added)
+      for name, setting in other.layers { _ = venue.settings.get_or_insert(name, setting) }
+      var options = "--at {part.x},{part.y} --turn {part.turns * 90}"
+      if part.is_mirrored { options.add(" --mirror") }
+      for layer in part.layer_names() { options.add(" --on {layer}") }
+      run_expecting(true, "import plan other {options} -o plan")
+    }
+    :explode(at) => {
+      has_parts = before.placements.get(at) is some(placement)
+        and before.symbols[placement.symbol].body is :group(_)
+      run_expecting(has_parts, "explode plan {at + 1} -o plan")
+    }
+    :purge => run_expecting(true, "purge plan -o plan")
+    :toggle(choice) => {
+      name: Name = if choice % 2 == 0 { "a" } else { "b" }
+      hides = venue.settings.get(name) != :hidden
+      venue.settings[name] = if hides { :hidden } else { :shown }
+      run_expecting(
+        before.layers.has(name),
+        "layers plan {if hides { "--hide" } else { "--show" }} {name} -o plan",
+      )
+    }
+  }
+}
+
+fn run_expecting(is_allowed: Bool, arguments: Str) -> CommandResult {
+  before = read_file_bytes("plan")
+  outcome = run_command(arguments)
+  expect outcome.exit_code == if is_allowed { 0 } else { 1 }
+  if not is_allowed {
+    expect outcome.stdout == "" and read_file_bytes("plan") == before
+  }
+
+  outcome
+}
+
+// The crew's sheet for these descriptions and sizes, with one space between words.
+fn Venue.sheet_lines(self) -> List<Text> {
+  visible = @pieces.filter(standing => standing.layers.all(layer => @settings[layer] == :shown))
+  var lines = List<Text>()
+  for description in ["Gold", "White"] {
+    for is_round in [true, false] {
+      number = visible.count(standing => {
+        standing.piece.description == description
+          and (standing.piece.shape is :round(_)) == is_round
+      })
+
+      size = if is_round { "4 mm round" } else { "4 x 5 mm" }
+      if number > 0 { lines.push("{number.with_commas()} {description} {size}") }
+    }
+  }
+
+  lines.insert(0, if lines.is_empty() { "No furniture is needed." } else { "Count Furniture Size" })
+  hidden = @settings.keys().filter(layer => @settings[layer] == :hidden).sorted()
+  if not hidden.is_empty() {
+    lines.push("Hidden layers, not counted: {hidden.join(", ")}")
+  }
+
+  lines
+}
+
+test "after any commands, the saved plan and the printed count are the model's" (
+  ours: model.Recipe,
+  theirs: model.Recipe,
+  steps: Steps,
+) with scenarios {
+  files: [(Str, [u8])] = [
+    ("plan", plan_file.encode(ours.plan())),
+    ("other", plan_file.encode(theirs.plan())),
+  ]
+  scenarios.run(main, autostart: false, files: files, () => {
+    var venue = Venue { pieces: model.all_pieces(ours.plan()), settings: ours.plan().layers }
+    for step in steps {
+      outcome = take_step(step, theirs.plan(), edit venue)
+      saved = saved_plan()
+      expect model.all_pieces(saved) == venue.pieces
+
+      // Which layers a plan keeps is tested with each command. Here they only have to be set right.
+      venue.settings.retain((name, _) => saved.layers.has(name))
+      expect saved.layers == venue.settings
+
+      printed = run_command("count plan").stdout
+      expect printed.lines().map(line => line.words().list().join(" ")) == venue.sheet_lines()
+      if outcome.exit_code == 0 { expect outcome.stdout == printed }
+    }
+
+    expect read_file_bytes("other") == plan_file.encode(theirs.plan())
   })
 }
 

@@ -159,3 +159,9 @@ pub fn spelled_out(symbols: [Symbol], id: Int) -> Text {
     }
   }
 }
+
+pub fn contents_by_name(floor: Plan) -> Map<Name, Text> {
+  var contents = Map<Name, Text>()
+  for id, symbol in floor.symbols { contents[symbol.name] = spelled_out(floor.symbols, id) }
+  contents
+}

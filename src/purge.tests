@@ -33,10 +33,6 @@ test "what only an unused symbol uses goes too, and what's hidden stays" {
     == ["removed the symbol 'stool'", "removed the symbol 'bar'", "removed the layer 'spare'"]
 }
 
-fn contents_named(floor: Plan, name: Name) -> Text? {
-  model.spelled_out(floor.symbols, try floor.symbols.find_where(symbol => symbol.name == name))
-}
-
 test "just the symbols and layers that are reached stay, and the floor is unchanged" (
   recipe: model.Recipe,
 ) {
@@ -46,8 +42,8 @@ test "just the symbols and layers that are reached stay, and the floor is unchan
   expect Set.of(after.symbols.map(symbol => symbol.name))
     == Set.of(reached.map(placement => before.symbols[placement.symbol].name))
   expect Set.of(after.layers.keys()) == model.layers_reached(before.symbols, before.placements)
-  for symbol in after.symbols {
-    expect contents_named(after, symbol.name) == contents_named(before, symbol.name)
+  for name, spelling in model.contents_by_name(after) {
+    expect model.contents_by_name(before)[name] == spelling
   }
 
   expect model.all_pieces(after) == model.all_pieces(before)

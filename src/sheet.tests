@@ -26,4 +26,16 @@ test "rows are sorted by description and then by size, and hidden layers are nam
     """
 }
 
+test "a large count is printed in full, and pieces that differ only in case get a row each" {
+  floor = source.parse(
+    "furniture c 1x1 chair\nfurniture C 1x1 Chair\nplace C\n{"place c\n".repeat(1234)}"
+  )
+  expect text(floor) == """
+    Count  Furniture  Size
+        1  Chair      1 x 1 mm
+    1,234  chair      1 x 1 mm
+
+    """
+}
+
 expect text(source.parse("")) == "No furniture is needed.\n"
