@@ -85,6 +85,10 @@ fn failure_in(file: cli.File, problem: Str) -> Failure {
 }
 
 fn main() -> u8 {
+  // A run writes at most one file, once, by a call that replaces it whole or not at all.
+  claim never uses files except [files.read, io.update]
+  claim io.update.calls.size <= 1
+
   command = cli.read<Command>("floorplan") catch e { return cli.report(e) }
   run(command) catch failure {
     return io.report(failure.exit_code, "floorplan: {system.unquoted_line(failure.message)}")
@@ -94,6 +98,8 @@ fn main() -> u8 {
 }
 
 fn run(command: Command) {
+  claim if command is :show(_) | :count(_) { io.update never called }
+
   match command {
     :build(text, output) => {
       // `save` may call its closure twice, and text from a pipe can only be read once.
