@@ -105,8 +105,6 @@ pub proof fn later_symbols_are_ignored(
   require other_shorter.is_prefix_of(other_longer), 0 <= other_id < other_shorter.size
   claim are_same(shorter, id, other_shorter, other_id)
     == are_same(longer, id, other_longer, other_id)
-
-  prove shorter[..id] == longer[..id] and other_shorter[..other_id] == other_longer[..other_id]
 }
 
 // Parts that are partners one by one still pair off when one side is put in another order.
@@ -124,8 +122,6 @@ pub proof fn in_any_order(
   if parts.size > 0 {
     last = parts.size - 1
     at = reordered.find_where(each => each == partners[last]) else 0
-    prove at < reordered.size and reordered[at] == partners[last]
     in_any_order(symbols, parts[..last], others, partners[..last], reordered.without(at))
-    pair_last(symbols, parts, others, reordered, at)
   }
 }

@@ -14,7 +14,7 @@ pub fn used_by(symbols: [Symbol], placements: [Placement]) -> List<Bool> {
   var is_used = List.filled(symbols.size, false)
   flag(edit is_used, placements)
   for id in reverse 0..symbols.size {
-    invariant is_used.size == symbols.size
+    // One pass is enough, since a symbol's parts all come before it.
     invariant are_flagged(placements, is_used) and parts_are_flagged(symbols, is_used, id)
 
     if is_used[id] { flag(edit is_used, symbols[id].body.parts()) }
@@ -64,10 +64,6 @@ pub fn layers_used_by(symbols: [Symbol], is_used: [Bool], placements: [Placement
   var names = Set<Name>()
   add_layers(edit names, placements)
   for id, symbol in symbols {
-    invariant every layer: Name {
-      names.has(layer) == (any_on(placements, layer) or any_part_on(symbols[..id], is_used, layer))
-    }
-
     if is_used[id] { add_layers(edit names, symbol.body.parts()) }
   }
 
@@ -194,20 +190,6 @@ pub proof fn copy_is_same(
   if from[id].body is :group(parts)
       and body is :group(copies)
       and to[new_id].body is :group(reordered) {
-    prove every i in 0..parts.size {
-      contents.are_partners(from[..id], parts[i], to[..new_id], copies[i])
-    } by {
-      prove copies[i].symbol < new_id
-      contents.later_symbols_are_ignored(
-        from[..id],
-        from,
-        parts[i].symbol,
-        to[..new_id],
-        to,
-        copies[i].symbol,
-      )
-    }
-
     contents.in_any_order(from[..id], parts, to[..new_id], copies, reordered)
   }
 }

@@ -35,12 +35,7 @@ pub fn Draft.to_plan(take self) -> Plan {
   }
 
   @check_references(@placements)
-  for id, symbol in @symbols {
-    invariant plan.parts_only_on(@symbols[..id], @layers)
-
-    @check_references(symbol.body.parts())
-  }
-
+  for symbol in @symbols { @check_references(symbol.body.parts()) }
   if not is_in_order(@symbols) { @put_in_order() }
   check_names(@symbols)
 

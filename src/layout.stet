@@ -206,6 +206,7 @@ pub proof fn other_layers_are_ignored(floor: Plan, search: Search, other: Search
   require hides_as_much(search, other, floor.layers), hides_as_much(other, search, floor.layers)
   claim found_on_floor(floor, search) == found_on_floor(floor, other)
 
+  // Neither finds more than the other.
   hiding_adds_nothing(floor, search, other)
   hiding_adds_nothing(floor, other, search)
 }

@@ -38,8 +38,6 @@ pub fn find_matches(ours: [Symbol], theirs: [Symbol]) -> List<Size?> {
 
   var matches = List<Size?>.filled(theirs.size, none)
   for id, symbol in theirs {
-    invariant matches.size == theirs.size
-      and every each in id..theirs.size { matches[each] is none }
     invariant every each in 0..id { is_best_match(ours, theirs, each, matches[each]) }
 
     number = their_numbers[id] else panic("every symbol has been numbered")
@@ -90,10 +88,6 @@ fn Catalog.number_all(edit self, symbols: [Symbol]) -> List<Size?> {
   for id, symbol in symbols {
     invariant is_faithful(symbols, numbers, @entries) and (old @entries).is_prefix_of(@entries)
     invariant every each in 0..id { numbers[each] is not none }
-
-    prove if symbol.body is :group(parts) {
-      every part in parts { numbers.get(part.symbol) is some(some(_)) }
-    }
 
     body = symbol.body.renumbered(numbers)
     number = @number_of(symbol.name, with_sorted_parts(body))

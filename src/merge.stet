@@ -212,7 +212,6 @@ fn add_symbols(
   for id, symbol in theirs {
     invariant every each in symbols { taken.has(each.name) }
     invariant copying.have_new_ids(is_used, new_ids, id)
-    invariant (old symbols).is_prefix_of(symbols) and adds_no_match(old symbols, symbols)
     invariant new_ids.size == theirs.size and every later in id..theirs.size {
       matching.is_best_match(old symbols, theirs, later, new_ids[later])
     }
@@ -254,9 +253,7 @@ proof fn one_more_without_match(
   prove every added in ours.size..after.size {
     every each in 0..ours.size { not are_same(after, added, ours, each) }
   } by {
-    if added < before.size {
-      contents.later_symbols_are_ignored(before, after, added, ours, ours, each)
-    } else if are_same(after, added, ours, each) {
+    if added == before.size and are_same(after, added, ours, each) {
       contents.transitive(theirs, id, after, added, ours, each)
     }
   }

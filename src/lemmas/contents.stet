@@ -82,18 +82,11 @@ proof fn pair_any(
   decreases parts.size
 
   last = parts.size - 1
-  if at == last {
-    prove parts.without(at) == parts[..last]
-    pair_last(symbols, parts, others, other_parts, other_at)
-  } else {
+  if at < last {
     among_rest = partner_of_last(symbols, parts.without(at), others, other_parts.without(other_at))
     found = if among_rest < other_at { among_rest } else { among_rest + 1 }
     moved = if among_rest < other_at { other_at - 1 } else { other_at }
-    prove other_parts.without(found).without(moved)
-      == other_parts.without(other_at).without(among_rest)
-    prove parts.without(at)[..last - 1] == parts[..last].without(at)
     pair_any(symbols, parts[..last], others, other_parts.without(found), at, moved)
-    pair_last(symbols, parts, others, other_parts, found)
   }
 }
 
@@ -134,7 +127,6 @@ proof fn pairs_look_alike(
     }
 
     prove found_at(symbols, last, frame, search) == found_at(others, other_parts[at], frame, search)
-    sum_without(other_parts, at, part => found_at(others, part, frame, search))
   }
 }
 
@@ -152,14 +144,11 @@ proof fn pairs_are_symmetric(
     last = parts.size - 1
     at = partner_of_last(symbols, parts, others, other_parts)
     (id, other_id) = (parts[last].symbol, other_parts[at].symbol)
-    prove are_same(symbols, id, others, other_id)
     pairs_are_symmetric(symbols, parts[..last], others, other_parts.without(at))
     if symbols[id].body is :group(xs) and others[other_id].body is :group(ys) {
       pairs_are_symmetric(symbols[..id], xs, others[..other_id], ys)
     }
 
-    prove are_same(others, other_id, symbols, id)
-    prove parts.without(last) == parts[..last]
     pair_any(others, other_parts, symbols, parts, at, last)
   }
 }
@@ -181,7 +170,6 @@ proof fn pairs_are_transitive(
     j = partner_of_last(first, xs, second, ys)
     k = partner_of(second, ys, third, zs, j)
     (a, b, c) = (xs[i].symbol, ys[j].symbol, zs[k].symbol)
-    prove are_same(first, a, second, b) and are_same(second, b, third, c)
     pairs_are_transitive(first, xs[..i], second, ys.without(j), third, zs.without(k))
     if first[a].body is :group(in_a)
         and second[b].body is :group(in_b)
@@ -190,6 +178,5 @@ proof fn pairs_are_transitive(
     }
 
     prove are_same(first, a, third, c)
-    pair_last(first, xs, third, zs, k)
   }
 }

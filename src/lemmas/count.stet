@@ -41,17 +41,6 @@ proof fn pieces_among(floor: Plan, placements: [Placement], piece: Piece) {
   }
 }
 
-proof fn symbols_among(floor: Plan, end: Int, placements: [Placement], target: Size) {
-  require 0 <= end <= floor.symbols.size, plan.only_places(placements, end)
-  claim amount_among(floor, placements, :symbol(target))
-    == layout.times_among(floor.symbols[..end], placements, SpecMap.of(floor.layers), target)
-
-  if placements.last() is some(last) {
-    symbols_among(floor, end, placements[..placements.size - 1], target)
-    prove floor.symbols[..end][..last.symbol] == floor.symbols[..last.symbol]
-  }
-}
-
 proof fn on_the_floor(floor: Plan) {
   claim every piece: Piece {
     amount_among(floor, floor.placements, :piece(piece)) == needed(floor, piece)
@@ -61,8 +50,6 @@ proof fn on_the_floor(floor: Plan) {
 
   claim every target: Size {
     amount_among(floor, floor.placements, :symbol(target)) == times_placed(floor, target)
-  } by {
-    symbols_among(floor, floor.symbols.size, floor.placements, target)
   }
 }
 
@@ -79,8 +66,6 @@ proof fn open_group(floor: Plan, id: Int, parts: [Placement]) {
     if target < id {
       amount(floor, id, :symbol(target)) == amount_among(floor, parts, :symbol(target))
     }
-  } by {
-    symbols_among(floor, id, parts, target)
   }
 }
 

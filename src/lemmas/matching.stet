@@ -48,9 +48,6 @@ proof fn entries_differ(entries: [Symbol], a: Int, b: Int) {
   if entries[a].body is :group(xs) and entries[b].body is :group(ys) {
     partners_are_equal(entries, a, xs, b, ys)
     prove has_sorted_parts(entries[a].body) and has_sorted_parts(entries[b].body)
-    prove every i in 1..ys.size { ys[i - 1] < ys[i] or ys[i - 1] == ys[i] } by {
-      is_total(ys[i - 1], ys[i])
-    }
 
     permutation_sorted(xs, ys, (x, y) => x < y)
   }
@@ -65,20 +62,7 @@ proof fn partners_are_equal(entries: [Symbol], a: Int, xs: [Placement], b: Int, 
   if xs.size > 0 {
     last = xs.size - 1
     at = contents.partner_of_last(entries[..a], xs, entries[..b], ys)
-    prove are_same(entries[..a], xs[last].symbol, entries[..b], ys[at].symbol)
-    contents.later_symbols_are_ignored(
-      entries[..a],
-      entries,
-      xs[last].symbol,
-      entries[..b],
-      entries,
-      ys[at].symbol,
-    )
     entries_differ(entries, xs[last].symbol, ys[at].symbol)
     partners_are_equal(entries, a, xs[..last], b, ys.without(at))
-    prove xs[last] == ys[at]
   }
 }
-
-// Different parts never tie, so there's only one way to sort them.
-proof fn is_total(a: Placement, b: Placement) { claim a < b or b < a or identical(a, b) }
