@@ -23,6 +23,7 @@ SPEC.md is a short brief, so these were decided here.
 5. No symbol contains itself, however indirectly.
 6. Removing unused definitions takes nothing from the plan, not even from a hidden layer.
 7. A saved plan reads back as it was, and is never half written. A refused command changes no file.
+8. A plan defines every layer that it uses, and only `layers` changes the setting of one.
 
 ## Other rules
 - A symbol that clashes becomes the first of NAME-2, NAME-3 and so on that neither plan has. Its
@@ -40,8 +41,9 @@ SPEC.md is a short brief, so these were decided here.
   control characters.
 - The count has a row for each description and size, sorted by description.
 - Positions, and the number of times that any symbol is placed, have to fit in a signed 64-bit
-  number. A command that would go past that is refused.
+  number. A command that would go past that is refused. What's hidden or never placed doesn't count
+  toward that number, so showing a layer can be refused.
 - `-o` may name the plan that's being changed, or any other plan, which it replaces. It won't replace
-  the plan that's imported from, or a file that holds anything but a plan.
+  the plan that's imported from, or a file that holds anything but a plan. An empty file is replaced.
 - A plan's file is the 8 bytes `VENUEFP1`, then the plan in Stet's byte format, then the CRC-32 of
   both, low byte first.
