@@ -231,6 +231,19 @@ test "a count that's lost after the plan was saved has its own exit code" with s
   })
 }
 
+test "a save that fails once the new plan is in place isn't reported as a refusal" with scenarios {
+  with_garden(() => {
+    // The first sync is the new file's. The second is the folder's, which comes after the rename.
+    scenarios.main_host().edit_disk(disk => disk.syncs_before_failure = 1)
+    outcome = run_command("import hall garden -o hall")
+    expect run_command("count hall").stdout.contains("Folding chair")
+    expect outcome == CommandResult {
+      exit_code: 4,
+      stderr: "floorplan: hall: it may have been saved, so look at it before you try again: the system reported an error\n",
+    }
+  })
+}
+
 type Step = bring(model.PartRecipe) | explode(model.Choice) | purge | toggle(model.Choice)
 type Steps = List<Step> where it.size <= 5
 
