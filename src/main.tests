@@ -244,6 +244,46 @@ test "a save that fails once the new plan is in place isn't reported as a refusa
   })
 }
 
+table Saving | arguments: Str {
+  build      | "build garden.txt"
+  bring      | "import hall garden"
+  explode    | "explode hall 1"
+  purge      | "purge hall"
+  layers     | "layers hall --show rain"
+}
+
+// A run makes fewer calls to the disk than this.
+const most_disk_calls = 60
+
+test "whichever call to the disk fails, the exit code says what became of the plan" with scenarios {
+  set_time_limit(120s)
+  saving = each(Saving.all)
+  out = each("hall", "new")
+  failures = each(1, 1000)
+  with_garden(() => {
+    expect run_command("{saving.arguments} -o wanted").exit_code == 0
+    before = read_file_bytes(out)
+    wanted = read_file_bytes("wanted")
+    good_calls = each(0..=most_disk_calls)
+    host = scenarios.main_host()
+    host.edit_disk(disk => disk.failing_calls = [good_calls] + List.filled(failures - 1, 0))
+    exit_code = run_command("{saving.arguments} -o {out}").exit_code
+    host.edit_disk(disk => disk.failing_calls = [])
+
+    after = read_file_bytes(out)
+    expect match exit_code {
+      0 => after == wanted
+      1 => after == before
+      4 => after == before or after == wanted
+      else => false
+    }
+
+    // It's only in doubt about a plan that it hasn't changed if it can't look at it either.
+    if exit_code == 4 and failures == 1 { expect after == wanted }
+    if good_calls == most_disk_calls { expect exit_code == 0 }
+  })
+}
+
 type Step = bring(model.PartRecipe) | explode(model.Choice) | purge | toggle(model.Choice)
 type Steps = List<Step> where it.size <= 5
 
