@@ -184,6 +184,7 @@ fn print(text: Str) {
 // has its turn at `out`, so two runs that change one plan in place both take effect.
 fn save(out: cli.File, make: readonly fn() -> Outcome fails Failure) {
   var crew_sheet = "", notes = List<Text>()
+  var replaced: List<u8>? = none, is_made = false
   io.update(out.path(), existing => {
     if existing is some(file) and not file.is_empty() and not plan_file.has_signature(file) {
       fail failure_in(out, "it isn't a floor plan file, so it won't be replaced")
@@ -192,8 +193,16 @@ fn save(out: cli.File, make: readonly fn() -> Outcome fails Failure) {
     outcome = make()
     crew_sheet = count_sheet(outcome.floor)
     notes = outcome.notes
+    replaced = existing.map(file => copy file)
+    is_made = true
     plan_file.encode(outcome.floor)
   }) catch io.Error(e) {
+    // An update can fail after the new file has taken the old one's place.
+    if is_made and not still_holds(out, replaced) {
+      doubt = "it may have been saved, so look at it before you try again: {e.reason}"
+      fail Failure { ..failure_in(out, doubt), exit_code: 4 }
+    }
+
     fail failure_in(out, "can't save it: {e.reason}")
   }
 
@@ -206,4 +215,10 @@ fn save(out: cli.File, make: readonly fn() -> Outcome fails Failure) {
       exit_code: 3,
     }
   }
+}
+
+// Whether the file is known to have these contents, or to be missing if they're none.
+fn still_holds(file: cli.File, contents: List<u8>?) -> Bool {
+  now = io.read(file.path()) catch e { return e.reason is :missing and contents is none }
+  contents == now
 }
