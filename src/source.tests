@@ -29,6 +29,10 @@ test "a file from a Windows editor is read, and so is an empty one" {
   expect parse("").symbols.is_empty()
 }
 
+test "a comment can't swallow the lines after it, in a file whose lines end with CR alone" {
+  expect parse("# The main hall\rfurniture c 1x1\rplace c\r") fails Mistake { line: 1, .. }
+}
+
 // Reads these lines after one that defines `c`.
 fn mistake_in(lines: Str) -> Text {
   _ = parse("furniture c 1x1\n{lines}") catch e { return "{e}" }
