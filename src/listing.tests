@@ -30,6 +30,36 @@ test "its definitions can come in any order, and nothing moves" (recipe: model.R
   expect model.contents_by_name(shuffled) == model.contents_by_name(floor)
 }
 
+// Every line break that Unicode has.
+table Ending          | text: Str {
+  lf                  | "\n"
+  cr_lf               | "\r\n"
+  cr                  | "\r"
+  vertical_tab        | "\u{b}"
+  form_feed           | "\u{c}"
+  next_line           | "\u{85}"
+  line_separator      | "\u{2028}"
+  paragraph_separator | "\u{2029}"
+}
+
+test "however a line ends, the text is read in full or refused" (
+  recipe: model.Recipe,
+  at: Size,
+  has_comment: Bool,
+) {
+  ending = each(Ending.all)
+  lines =
+    text(recipe.plan()).lines().map(line => "{line}{if has_comment { " # note" } else { "" }}")
+  split = at % lines.size + 1
+  written = lines[..split].join("\n") + ending.text + lines[split..].join("\n")
+  read = source.parse(written) catch source.Mistake(mistake) {
+    expect ending is not :lf | :cr_lf and mistake.line == split
+    return
+  }
+
+  expect read == recipe.plan()
+}
+
 fn plan_named(name: Name, shape: Shape, pose: Pose) -> Plan {
   Draft {
     layers: Map.of_pairs([(name, Visibility.hidden)]),
