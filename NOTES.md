@@ -37,6 +37,8 @@ SPEC.md is a short brief, so these were decided here.
 - A single piece of furniture can't be broken up.
 - A symbol that contains itself is rejected even if it's never placed, or is on a hidden layer.
 - Text can only use a layer that it defines, so that a typo can't put hidden furniture in the count.
+- Lines of text end with LF or CR LF. Any other line break within a line is refused, so that a
+  comment can't hide what an editor shows as the next line.
 - Names and descriptions are compared exactly, so `Chair` isn't `chair`. They can't be blank or hold
   control characters.
 - The count has a row for each description and size, sorted by description.

@@ -1,5 +1,6 @@
 // Reads the text that a plan is built from. README.md describes it.
 import shlex
+import unicode
 import ./draft { Draft }
 import ./geometry { Pose, Turns }
 import ./plan { Length, Name, Piece, Placement, Plan, Shape, Symbol, Visibility }
@@ -30,12 +31,21 @@ pub fn parse(text: Str) -> Plan {
 fn split_lines(text: Str) -> List<Line> {
   var lines = List<Line>()
   for index, line in text.trim_prefix("\u{feff}").lines() {
+    // An editor may show this as several lines, and a comment would swallow the later ones.
+    if unicode.trim(line).char_list().any(c => is_other_line_break(c)) {
+      fail Mistake { line: index + 1, message: "a line has to end with LF or CR LF" }
+    }
+
     words = shlex.split(line, skip_comments: true)
       else fail Mistake { line: index + 1, message: "a quote or a backslash is left open" }
     if not words.is_empty() { lines.push(Line { number: index + 1, words }) }
   }
 
   lines
+}
+
+fn is_other_line_break(c: Char) -> Bool {
+  c is '\r' | '\u{b}' | '\u{c}' | '\u{85}' | '\u{2028}' | '\u{2029}'
 }
 
 type Reader { draft: Draft, ids: Map<Name, Size> = Map(), open: OpenSymbol? = none }
