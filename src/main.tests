@@ -117,6 +117,26 @@ test "import refuses what it can't do, and says when there was nothing to place"
   })
 }
 
+test "an option that takes one value can't be given twice" with scenarios {
+  (option, arguments) = each(
+    ("--symbol", "import hall garden --symbol pair --symbol chair -o hall"),
+    ("--at", "import hall garden --at 1,1 --at 2,2 -o hall"),
+    ("--turn", "import hall garden --turn 90 --turn 90 -o hall"),
+    ("--mirror", "import hall garden --mirror --mirror -o hall"),
+    ("--out", "explode hall 1 --out new --out hall"),
+  )
+
+  with_garden(() => {
+    before = read_file_bytes("hall")
+    expect run_command(arguments) == CommandResult {
+      exit_code: 2,
+      stderr: "floorplan: {option} was given twice (see --help)\n",
+    }
+
+    expect read_file_bytes("hall") == before and read_file_bytes("new") is none
+  })
+}
+
 test "explode saves the parts, and prints the same count" with scenarios {
   with_hall(() => {
     expect run_command("explode hall 1 -o new") == CommandResult { stdout: hall_sheet }
