@@ -45,6 +45,7 @@ SPEC.md is a short brief, so these were decided here.
 - Positions, and the number of times that any symbol is placed, have to fit in a signed 64-bit
   number. A command that would go past that is refused. What's hidden or never placed doesn't count
   toward that number, so showing a layer can be refused.
+- `--symbol`, `--at`, `--turn` and `-o` can't be given twice. A second `--mirror` changes nothing.
 - `-o` may name the plan that's being changed, or any other plan, which it replaces. It won't replace
   the plan that's imported from, or a file that holds anything but a plan. An empty file is replaced.
 - A plan's file is the 8 bytes `VENUEFP1`, then the plan in Stet's byte format, then the CRC-32 of

@@ -89,7 +89,7 @@ fn main() -> u8 {
   claim never uses files except [files.read, io.update]
   claim io.update.calls.size <= 1
 
-  command = cli.read<Command>("floorplan") catch e { return cli.report(e) }
+  command = cli.read<Command>("floorplan", reject_repeats: true) catch e { return cli.report(e) }
   run(command) catch failure {
     return io.report(failure.exit_code, "floorplan: {system.unquoted_line(failure.message)}")
   }

@@ -122,7 +122,6 @@ test "an option that takes one value can't be given twice" with scenarios {
     ("--symbol", "import hall garden --symbol pair --symbol chair -o hall"),
     ("--at", "import hall garden --at 1,1 --at 2,2 -o hall"),
     ("--turn", "import hall garden --turn 90 --turn 90 -o hall"),
-    ("--mirror", "import hall garden --mirror --mirror -o hall"),
     ("--out", "explode hall 1 --out new --out hall"),
   )
 
@@ -134,6 +133,13 @@ test "an option that takes one value can't be given twice" with scenarios {
     }
 
     expect read_file_bytes("hall") == before and read_file_bytes("new") is none
+  })
+}
+
+test "a flag that's given twice counts once" with scenarios {
+  with_garden(() => {
+    expect run_command("import hall garden --symbol pair --mirror --mirror -o hall").exit_code == 0
+    expect run_command("show hall").stdout.ends_with("place pair-2 at 0,0 mirror  # 3\n")
   })
 }
 
