@@ -3,7 +3,8 @@
 set -e
 examples=$(dirname "$0")/../examples
 
-"$PROGRAM" build "$examples/hall.txt" -o hall.plan > /dev/null
+cp "$examples/hall.txt" hall.txt
+"$PROGRAM" build hall.txt -o hall.plan > /dev/null
 "$PROGRAM" build "$examples/garden.txt" -o garden.plan > /dev/null
 mkfifo pipe
 
@@ -21,3 +22,8 @@ check() {
 }
 
 check garden.plan import hall.plan pipe
+check hall.plan import pipe garden.plan
+check hall.plan explode pipe 1
+check hall.plan purge pipe
+check hall.plan layers pipe --show rain
+check hall.txt build pipe
