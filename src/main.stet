@@ -106,17 +106,29 @@ fn run(command: Command) {
       floor = build(text)
       save(output.out, () => Outcome { floor })
     }
-    :merge(file, other, options) => save(options.out, () => import_into(file, other, options))
-    :explode(file, number, output) => save(output.out, () => {
-      floor = load(file)
-      Outcome { floor: explode.explode(floor, number) catch e { fail failure_in(file, "{e}") } }
-    })
-    :purge(file, output) => save(output.out, () => {
-      before = load(file)
-      after = purge.purge(before)
-      Outcome { notes: purge.notes(before, after), floor: after }
-    })
-    :layers(file, changes) => save(changes.out, () => change_layers(file, changes))
+    :merge(file, other, options) => {
+      (ours, theirs) = (Input(file), Input(other))
+      save(options.out, () => import_into(ours, theirs, options))
+    }
+    :explode(file, number, output) => {
+      input = Input(file)
+      save(output.out, () => {
+        floor = input.plan()
+        Outcome { floor: explode.explode(floor, number) catch e { fail failure_in(file, "{e}") } }
+      })
+    }
+    :purge(file, output) => {
+      input = Input(file)
+      save(output.out, () => {
+        before = input.plan()
+        after = purge.purge(before)
+        Outcome { notes: purge.notes(before, after), floor: after }
+      })
+    }
+    :layers(file, changes) => {
+      input = Input(file)
+      save(changes.out, () => change_layers(input, changes))
+    }
     :show(file) => print(listing.text(load(file)))
     :count(file) => print(count_sheet(load(file)))
   }
@@ -127,14 +139,16 @@ fn build(file: cli.File) -> Plan {
   source.parse(text) catch e { fail failure_in(file, "{e}") }
 }
 
-fn import_into(file: cli.File, other: cli.File, options: Import) -> Outcome {
+fn import_into(base: Input, imported: Input, options: Import) -> Outcome {
+  other = imported.file
+
   // This is asked during our turn at the output. Before that, another run could replace the file
   // between two looks at it, and one file would seem to be two.
-  if is_same_file(options.out, other) and not is_same_file(file, other) {
+  if is_same_file(options.out, other) and not is_same_file(base.file, other) {
     fail failure_in(other, "it's the plan that's imported from, so it won't be replaced")
   }
 
-  (ours, theirs) = (load(file), load(other))
+  (ours, theirs) = (base.plan(), imported.plan())
   pose = Pose {
     x: options.at?.x else 0,
     y: options.at?.y else 0,
@@ -152,10 +166,10 @@ fn import_into(file: cli.File, other: cli.File, options: Import) -> Outcome {
   Outcome { floor: merged.floor, notes }
 }
 
-fn change_layers(file: cli.File, changes: LayerChanges) -> Outcome {
-  before = load(file)
+fn change_layers(input: Input, changes: LayerChanges) -> Outcome {
+  before = input.plan()
   after = layers.set(layers.set(before, changes.hide, :hidden), changes.show, :shown) catch e {
-    fail failure_in(file, "{e}")
+    fail failure_in(input.file, "{e}")
   }
 
   Outcome { floor: after }
@@ -166,6 +180,18 @@ fn is_same_file(first: cli.File, second: cli.File) -> Bool {
     fail Failure { message: "{e.unquoted()}" }
   }
 }
+
+// A plan that `save`'s closure reads. That may be called twice, so a plan that comes from a pipe is
+// read beforehand. One in a file is read each time, since another run may have just changed it.
+type Input { file: cli.File, piped: Plan? }
+
+fn Input.new(file: cli.File) -> Input {
+  found = io.stat(file.path()) catch e { fail failure_in(file, "{e.reason}") }
+  is_pipe = found is some(stat) and stat.kind is not :file
+  Input { file, piped: if is_pipe { load(file) } else { none } }
+}
+
+fn Input.plan(self) -> Plan { @piped else load(@file) }
 
 fn load(file: cli.File) -> Plan {
   contents = io.read(file.path()) catch e { fail failure_in(file, "{e.reason}") }
