@@ -1,5 +1,7 @@
 import codec
+import ./count
 import ./draft { Flaw }
+import ./listing
 import ./model
 import ./plan { Placement, Symbol }
 import ./source
@@ -78,4 +80,19 @@ test "a file with a good checksum is still rejected if a symbol contains itself"
 test "any contents are refused, or give a plan that reads back" (contents: Draft) {
   floor = decode(encode_draft(contents)) catch Flaw(_) { return }
   expect decode(encode(floor)) == floor
+}
+
+// The checksum stops nearly all damage before it's parsed, so here it's made good again.
+test "a sample with any byte changed and a good checksum is refused, or gives a sound plan" {
+  whole = sample()
+  for at in signature.size..whole.size - checksum_size {
+    for byte in 0..256 {
+      var file = copy whole[..whole.size - checksum_size]
+      file[at] = u8(byte)
+      file.put_le32(crc.crc32(0, file))
+      floor = decode(file) catch _ { continue }
+      expect source.parse(listing.text(floor)) == floor
+      expect count.furniture(floor) == model.counts(floor)
+    }
+  }
 }
