@@ -117,6 +117,13 @@ test "import refuses what it can't do, and says when there was nothing to place"
   })
 }
 
+test "a plan can be imported into itself, in place" with scenarios {
+  with_hall(() => {
+    expect run_command("import hall ./hall --at 9,9 -o hall").exit_code == 0
+    expect run_command("count hall").stdout == hall_sheet.replace("2  Gold", "4  Gold")
+  })
+}
+
 test "an option that takes one value can't be given twice" with scenarios {
   (option, arguments) = each(
     ("--symbol", "import hall garden --symbol pair --symbol chair -o hall"),
