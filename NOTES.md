@@ -2,6 +2,17 @@
 
 ## Open questions about the spec
 SPEC.md is a short brief, so these were decided here.
+- **Should empty text be allowed to replace a plan?** It is, since it builds an empty plan. So if an
+  earlier step of `show a.plan | sed ... | build /dev/stdin -o a.plan` fails, a.plan is emptied, and
+  the exit code is 0. The alternatives are to refuse empty text when `-o` holds a plan, or to have
+  text end with a closing line, which would also catch text that's cut short.
+- **Should `import --on` need a layer that one of the plans has?** It doesn't, since that's the only
+  way to add a layer of your own to a saved plan. So `--on rian` adds a layer that's shown, says so,
+  and counts furniture that `--on rain` would have hidden. The alternative is to refuse it, as text
+  does, and have `layers` add layers.
+- **May `-o` replace a damaged plan?** It may, so that a plan can be built again from its text. Any
+  file that begins with `VENUEFP1` is taken for a plan there. The alternative is to refuse one that
+  can't be read, until it's removed by hand.
 - **Is a name part of a symbol's contents?** No. An imported symbol merges with one that has the same
   contents under any name, so importing a file twice makes no second copy of what was renamed. A
   piece of furniture's contents are its description and its shape, so a gold chair never merges with
@@ -22,7 +33,8 @@ SPEC.md is a short brief, so these were decided here.
 4. No two symbols in a plan have the same name.
 5. No symbol contains itself, however indirectly.
 6. Removing unused definitions takes nothing from the plan, not even from a hidden layer.
-7. A saved plan reads back as it was, and is never half written. A refused command changes no file.
+7. A saved plan reads back as it was, and is never half written. A refused command changes no file,
+   and a run that may have changed one is never reported as refused.
 8. A plan defines every layer that it uses, and only `layers` changes the setting of one.
 
 ## Other rules
@@ -42,11 +54,12 @@ SPEC.md is a short brief, so these were decided here.
 - Names and descriptions are compared exactly, so `Chair` isn't `chair`. They can't be blank or hold
   control characters.
 - The count has a row for each description and size, sorted by description.
-- Positions, and the number of times that any symbol is placed, have to fit in a signed 64-bit
-  number. A command that would go past that is refused. What's hidden or never placed doesn't count
-  toward that number, so showing a layer can be refused.
+- Each placement's own position, and the number of times that any symbol is placed, have to fit in a
+  signed 64-bit number. A command that would go past that is refused. A nested part may stand further
+  out, but then can't be broken out. What's hidden or never placed doesn't count toward the number of
+  times, so showing a layer can be refused.
 - `--symbol`, `--at`, `--turn` and `-o` can't be given twice. A second `--mirror` changes nothing.
 - `-o` may name the plan that's being changed, or any other plan, which it replaces. It won't replace
-  the plan that's imported from, or a file that holds anything but a plan. An empty file is replaced.
+  the plan that's imported from, or a file that doesn't begin as a plan does. An empty file is replaced.
 - A plan's file is the 8 bytes `VENUEFP1`, then the plan in Stet's byte format, then the CRC-32 of
   both, low byte first.
