@@ -10,18 +10,6 @@ SPEC.md is a short brief, so these were decided here.
   way to add a layer of your own to a saved plan. So `--on rian` adds a layer that's shown, says so,
   and counts furniture that `--on rain` would have hidden. The alternative is to refuse it, as text
   does, and have `layers` add layers.
-- **May `-o` replace a damaged plan?** It may, so that a plan can be built again from its text. Any
-  file that begins with `VENUEFP1` is taken for a plan there. The alternative is to refuse one that
-  can't be read, until it's removed by hand.
-- **Is a name part of a symbol's contents?** No. An imported symbol merges with one that has the same
-  contents under any name, so importing a file twice makes no second copy of what was renamed. A
-  piece of furniture's contents are its description and its shape, so a gold chair never merges with
-  a white one of the same size.
-- **What does a plan "really need"?** The furniture that's placed, at any depth, and not hidden. A
-  placement is hidden if any layer that it's on is hidden, and so is all that's inside it.
-- **What if two plans disagree about a layer?** Layers are matched by name. The plan that's imported
-  into keeps its own setting, and the command says so.
-- **Is there an existing binary format to match?** None was given, so the format is this program's.
 
 ## Rules that must always hold
 1. The crew's count is exactly the furniture that stands on the floor: nothing hidden, nothing that's
@@ -36,14 +24,27 @@ SPEC.md is a short brief, so these were decided here.
 7. A saved plan reads back as it was, and is never half written. A refused command changes no file,
    and a run that may have changed one is never reported as refused.
 8. A plan defines every layer that it uses, and only `layers` changes the setting of one.
+9. Adding a layer moves nothing, and changes neither the count nor another layer's setting.
 
 ## Other rules
+- What a plan "really needs" is the furniture that's placed, at any depth, and not hidden. A placement
+  is hidden if any layer that it's on is hidden, and so is all that's inside it.
+- A name isn't part of a symbol's contents. An imported symbol merges with one that has the same
+  contents under any name, so importing a file twice makes no second copy of what was renamed. A
+  piece of furniture's contents are its description and its shape, so a gold chair never merges with
+  a white one of the same size.
 - A symbol that clashes becomes the first of NAME-2, NAME-3 and so on that neither plan has. Its
   furniture keeps its description, so the crew's count doesn't show the new name.
 - The order of a symbol's parts doesn't matter to a match, but their nesting and their layers do.
 - If several symbols match, the one with the same name is used, or else the first. Symbols that come
   from the same file are never merged with each other.
+- An import matches layers by name. If the two plans disagree about one, the plan that's imported
+  into keeps its own setting, and the command says so.
 - A layer that's new to a plan comes with the other plan's setting, or is shown if it has none.
+- `layers --add` makes a layer that's shown, and leaves one that the plan already has as it is. Layers
+  are added before `--hide` and `--show` take effect, whatever the order of the options. Those two
+  refuse a layer that's neither in the plan nor being added. A purge removes an added layer if nothing
+  uses it.
 - A part that's broken out stays on its own layers, and is put on those of the placement too. The
   parts take its place in the list, so the numbers of later placements change.
 - A single piece of furniture can't be broken up.
@@ -61,5 +62,7 @@ SPEC.md is a short brief, so these were decided here.
 - `--symbol`, `--at`, `--turn` and `-o` can't be given twice. A second `--mirror` changes nothing.
 - `-o` may name the plan that's being changed, or any other plan, which it replaces. It won't replace
   the plan that's imported from, or a file that doesn't begin as a plan does. An empty file is replaced.
-- A plan's file is the 8 bytes `VENUEFP1`, then the plan in Stet's byte format, then the CRC-32 of
-  both, low byte first.
+- `-o` may replace a damaged plan, so that it can be built again from its text. Any file that begins
+  with `VENUEFP1` is taken for a plan there.
+- The binary format is this program's own. A plan's file is the 8 bytes `VENUEFP1`, then the plan in
+  Stet's byte format, then the CRC-32 of both, low byte first.
