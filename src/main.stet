@@ -19,7 +19,7 @@ type Command =
   | merge(plan: cli.File, other: cli.File, Import)  // add an arrangement from another plan
   | explode(plan: cli.File, number: Int, Output)  // break a placement into its parts
   | purge(plan: cli.File, Output)  // remove unused symbols and layers
-  | layers(plan: cli.File, LayerChanges)  // hide or show layers
+  | layers(plan: cli.File, LayerChanges)  // add, hide or show layers
   | count(plan: cli.File)  // print a plan's furniture count
   | show(plan: cli.File)  // print a plan as text, with the numbers of its placements
 
@@ -38,6 +38,7 @@ data Import {
 
 data LayerChanges {
   out: cli.File,     // where to save the new plan
+  add: List<Name>,   // a layer to add, before any are hidden or shown
   hide: List<Name>,  // a layer to hide
   show: List<Name>,  // a layer to show
 } where not hide.any(name => show.has(name)), "a layer can't be both hidden and shown"
@@ -46,7 +47,7 @@ Command is cli.Cli { merge as "import" }
 Output is cli.Cli { out as "-o --out FILE" }
 
 LayerChanges is cli.Cli {
-  out as "-o --out FILE", hide as "--hide LAYER", show as "--show LAYER"
+  out as "-o --out FILE", add as "--add LAYER", hide as "--hide LAYER", show as "--show LAYER"
 }
 
 Import is cli.Cli {
@@ -167,8 +168,8 @@ fn import_into(base: Input, imported: Input, options: Import) -> Outcome {
 }
 
 fn change_layers(input: Input, changes: LayerChanges) -> Outcome {
-  before = input.plan()
-  after = layers.set(layers.set(before, changes.hide, :hidden), changes.show, :shown) catch e {
+  added = layers.add(input.plan(), changes.add)
+  after = layers.set(layers.set(added, changes.hide, :hidden), changes.show, :shown) catch e {
     fail failure_in(input.file, "{e}")
   }
 

@@ -210,6 +210,40 @@ test "one command hides some layers and shows others, and leaves the rest" with 
   })
 }
 
+test "a layer is added before any is hidden or shown, and one that's there stays as it is"
+    with scenarios {
+  options =
+    each("--add late --add rain --hide late", "--hide late --add late --add rain --add late")
+  with_hall(() => {
+    expect run_command("layers hall {options} -o hall")
+      == CommandResult { stdout: hall_sheet.replace("rain", "late, rain") }
+  })
+}
+
+test "a new layer is shown, and a purge removes it while nothing uses it" with scenarios {
+  with_hall(() => {
+    expect run_command("layers hall --add late -o new") == CommandResult { stdout: hall_sheet }
+    expect run_command("show new").stdout.starts_with("layer rain hidden\nlayer late\nfurniture")
+    expect run_command("purge new -o new")
+      == CommandResult { stdout: hall_sheet, stderr: "removed the layer 'late'\n" }
+    expect read_file_bytes("new") == read_file_bytes("hall")
+  })
+}
+
+test "no layer is added by a command that has a wrong name in it" with scenarios {
+  with_hall(() => {
+    before = read_file_bytes("hall")
+    expect run_command("layers hall --add late --{each("hide", "show")} ltae -o hall")
+      == refusal("hall: there's no layer named 'ltae'")
+    expect run_command("layers hall --add late --hide late --show late -o hall").exit_code == 2
+    for name in ["", " ", "a\nb"] {
+      expect run_command("layers hall --add late --add '{name}' -o hall").exit_code == 2
+    }
+
+    expect read_file_bytes("hall") == before
+  })
+}
+
 test "bad input is refused, and the output is left as it was" with scenarios {
   with_hall(() => {
     before = read_file_bytes("hall")
@@ -317,7 +351,13 @@ test "whichever call to the disk fails, the exit code says what became of the pl
   })
 }
 
-type Step = bring(model.PartRecipe) | explode(model.Choice) | purge | toggle(model.Choice)
+type Step =
+  | bring(model.PartRecipe)
+  | explode(model.Choice)
+  | purge
+  | toggle(model.Choice)
+  | add(model.Choice)
+
 type Steps = List<Step> where it.size <= 5
 
 // What a plan should hold, with no symbols in it.
@@ -359,6 +399,14 @@ fn take_step(step: Step, other: Plan, edit venue: Venue) -> CommandResult {
         before.layers.has(name),
         "layers plan {if hides { "--hide" } else { "--show" }} {name} -o plan",
       )
+    }
+    :add(choice) => {
+      names: List<Name> = ["a", "b", "c"]
+      name = names[choice % names.size]
+      _ = venue.settings.get_or_insert(name, :shown)
+      outcome = run_expecting(true, "layers plan --add {name} -o plan")
+      expect saved_plan().layers == venue.settings
+      outcome
     }
   }
 }
@@ -440,6 +488,7 @@ table Concurrent | arguments: Str {
   import_itself  | "import hall hall --at 9,9 -o hall"
   explode        | "explode hall 1 -o hall"
   show_rain      | "layers hall --show rain -o hall"
+  add_late       | "layers hall --add late --hide late -o hall"
   count          | "count hall"
 }
 

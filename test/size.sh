@@ -35,7 +35,7 @@ END
 "$PROGRAM" explode both 1 -o both | diff crew -
 "$PROGRAM" purge both -o both 2> notes | diff crew -
 echo "removed the symbol 'wide'" | diff - notes
-"$PROGRAM" layers both -o both | diff crew -
+"$PROGRAM" layers both --add late -o both | diff crew -
 "$PROGRAM" show both > both.txt
 "$PROGRAM" build both.txt -o again > /dev/null
 "$PROGRAM" count again | diff crew -
