@@ -289,6 +289,16 @@ test "only a plan is ever replaced" with scenarios {
   })
 }
 
+test "the empty output of a failed edit doesn't replace the plan" with scenarios {
+  with_hall(() => {
+    before = read_file_bytes("hall")
+    write_file("edited.txt", each("", "# The main hall\n\n   # place table\n"))
+    expect run_command("build edited.txt -o hall")
+      == refusal("edited.txt: the text is empty, so it won't replace hall")
+    expect read_file_bytes("hall") == before
+  })
+}
+
 test "a count that's lost after the plan was saved has its own exit code" with scenarios {
   with_hall(() => {
     process = start_command("build hall.txt -o new")
