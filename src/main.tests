@@ -299,6 +299,77 @@ test "the empty output of a failed edit doesn't replace the plan" with scenarios
   })
 }
 
+// What `-o` may name.
+type Target =
+  | missing
+  | empty_file
+  | empty_plan
+  | just_a_layer
+  | just_a_symbol
+  | full(model.Recipe)
+  | damaged(is_empty: Bool, Damage)
+
+type Damage = cut_short(Size) | changed_byte(Size) | added_byte(u8)
+
+fn Target.contents(self) -> List<u8>? {
+  match self {
+    :missing => none
+    :empty_file => List<u8>()
+    :empty_plan => file_built_from("")
+    :just_a_layer => file_built_from("layer rain")
+    :just_a_symbol => file_built_from("symbol nook\nend")
+    :full(recipe) => plan_file.encode(recipe.plan())
+    :damaged(is_empty, damage) => {
+      var file = file_built_from(if is_empty { "" } else { hall })
+
+      // Without its signature, a file isn't taken for a plan at all.
+      start = "VENUEFP1".size
+      match damage {
+        :cut_short(at) => file.truncate(start + at % (file.size - start))
+        :changed_byte(at) => file[start + at % (file.size - start)] ^= 1
+        :added_byte(byte) => file.push(byte)
+      }
+
+      file
+    }
+  }
+}
+
+fn file_built_from(text: Str) -> List<u8> { plan_file.encode(source.parse(text)) }
+
+// A line that says nothing.
+type Filler = blank | spaces | comment(Name) | commented_out
+
+fn Filler.line(self) -> Text {
+  match self {
+    :blank => ""
+    :spaces => " \t "
+    :comment(words) => "# {words}"
+    :commented_out => "  #place table"
+  }
+}
+
+test "any text replaces any plan, except that empty text never loses anything" (
+  target: Target,
+  fillers: List<Filler>,
+  is_from_windows: Bool,
+) with scenarios {
+  content = each("", "layer late", "furniture stool round 300", "symbol nook\nend", hall)
+  lines = fillers.map(filler => filler.line()) + [content]
+  text = if is_from_windows { "\u{feff}" + lines.join("\r\n") } else { lines.join("\n") }
+  scenarios.run(main, autostart: false, () => {
+    write_file("new.txt", text)
+    if target.contents() is some(file) { write_file("out", file) }
+    outcome = run_command("build new.txt -o out")
+    if content != "" or target is :missing | :empty_file | :empty_plan {
+      expect outcome.exit_code == 0 and read_file_bytes("out") == file_built_from(content)
+    } else {
+      expect outcome == refusal("new.txt: the text is empty, so it won't replace out")
+      expect read_file_bytes("out") == target.contents()
+    }
+  })
+}
+
 test "a count that's lost after the plan was saved has its own exit code" with scenarios {
   with_hall(() => {
     process = start_command("build hall.txt -o new")
