@@ -2,10 +2,6 @@
 
 ## Open questions about the spec
 SPEC.md is a short brief, so these were decided here.
-- **Should empty text be allowed to replace a plan?** It is, since it builds an empty plan. So if an
-  earlier step of `show a.plan | sed ... | build /dev/stdin -o a.plan` fails, a.plan is emptied, and
-  the exit code is 0. The alternatives are to refuse empty text when `-o` holds a plan, or to have
-  text end with a closing line, which would also catch text that's cut short.
 - **Should `import --on` need a layer that one of the plans has?** It doesn't, since that's the only
   way to add a layer of your own to a saved plan. So `--on rian` adds a layer that's shown, says so,
   and counts furniture that `--on rain` would have hidden. The alternative is to refuse it, as text
@@ -25,6 +21,7 @@ SPEC.md is a short brief, so these were decided here.
    and a run that may have changed one is never reported as refused.
 8. A plan defines every layer that it uses, and only `layers` changes the setting of one.
 9. Adding a layer moves nothing, and changes neither the count nor another layer's setting.
+10. Empty text never replaces a plan that has anything in it.
 
 ## Other rules
 - What a plan "really needs" is the furniture that's placed, at any depth, and not hidden. A placement
@@ -62,7 +59,7 @@ SPEC.md is a short brief, so these were decided here.
 - `--symbol`, `--at`, `--turn` and `-o` can't be given twice. A second `--mirror` changes nothing.
 - `-o` may name the plan that's being changed, or any other plan, which it replaces. It won't replace
   the plan that's imported from, or a file that doesn't begin as a plan does. An empty file is replaced.
-- `-o` may replace a damaged plan, so that it can be built again from its text. Any file that begins
-  with `VENUEFP1` is taken for a plan there.
+- `-o` may replace a damaged plan, other than from empty text, so that it can be built again. Any file
+  that begins with `VENUEFP1` is taken for a plan there.
 - The binary format is this program's own. A plan's file is the 8 bytes `VENUEFP1`, then the plan in
   Stet's byte format, then the CRC-32 of both, low byte first.

@@ -105,22 +105,29 @@ fn run(command: Command) {
     :build(text, output) => {
       // `save` may call its closure twice, and text from a pipe can only be read once.
       floor = build(text)
-      save(output.out, () => Outcome { floor })
+      save(output.out, existing => {
+        // Any line but a blank one or a comment adds something, so only empty text gives this plan.
+        if floor.is_empty() and existing is some(file) and not plan_file.has_nothing_to_lose(file) {
+          fail failure_in(text, "the text is empty, so it won't replace {output.out.text()}")
+        }
+
+        Outcome { floor }
+      })
     }
     :merge(file, other, options) => {
       (ours, theirs) = (Input(file), Input(other))
-      save(options.out, () => import_into(ours, theirs, options))
+      save(options.out, _ => import_into(ours, theirs, options))
     }
     :explode(file, number, output) => {
       input = Input(file)
-      save(output.out, () => {
+      save(output.out, _ => {
         floor = input.plan()
         Outcome { floor: explode.explode(floor, number) catch e { fail failure_in(file, "{e}") } }
       })
     }
     :purge(file, output) => {
       input = Input(file)
-      save(output.out, () => {
+      save(output.out, _ => {
         before = input.plan()
         after = purge.purge(before)
         Outcome { notes: purge.notes(before, after), floor: after }
@@ -128,7 +135,7 @@ fn run(command: Command) {
     }
     :layers(file, changes) => {
       input = Input(file)
-      save(changes.out, () => change_layers(input, changes))
+      save(changes.out, _ => change_layers(input, changes))
     }
     :show(file) => print(listing.text(load(file)))
     :count(file) => print(count_sheet(load(file)))
@@ -208,8 +215,9 @@ fn print(text: Str) {
 }
 
 // Saves the plan that `make` returns, and prints its count. `make` reads its inputs while this run
-// has its turn at `out`, so two runs that change one plan in place both take effect.
-fn save(out: cli.File, make: readonly fn() -> Outcome fails Failure) {
+// has its turn at `out`, so two runs that change one plan in place both take effect. It's given
+// what `out` holds then.
+fn save(out: cli.File, make: readonly fn([u8]?) -> Outcome fails Failure) {
   var crew_sheet = "", notes = List<Text>()
   var replaced: List<u8>? = none, is_made = false
   io.update(out.path(), existing => {
@@ -217,7 +225,7 @@ fn save(out: cli.File, make: readonly fn() -> Outcome fails Failure) {
       fail failure_in(out, "it isn't a floor plan file, so it won't be replaced")
     }
 
-    outcome = make()
+    outcome = make(existing)
     crew_sheet = count_sheet(outcome.floor)
     notes = outcome.notes
     replaced = existing.map(file => copy file)

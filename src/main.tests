@@ -580,6 +580,15 @@ test "two commands on one plan act as if one ran after the other" (
   with_garden(() => check_concurrent(first.arguments, second.arguments))
 }
 
+test "empty text doesn't replace a plan that another run has just saved" with scenarios {
+  out = each("blank", "new")
+  with_hall(() => {
+    write_file("empty.txt", "")
+    expect run_command("build empty.txt -o blank").exit_code == 0
+    check_concurrent("build empty.txt -o {out}", "build hall.txt -o {out}")
+  })
+}
+
 test "a plan can be imported into itself while another run replaces it" with scenarios {
   with_garden(() => check_concurrent("import hall hall -o hall", "import hall garden -o hall"))
 }

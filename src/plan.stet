@@ -135,3 +135,7 @@ pub fn Plan.new(
 
   Plan { layers, symbols, placements }
 }
+
+pub fn Plan.is_empty(self) -> Bool {
+  @layers.is_empty() and @symbols.is_empty() and @placements.is_empty()
+}

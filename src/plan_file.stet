@@ -53,6 +53,23 @@ pub fn decode(file: [u8]) -> Plan {
   saved.to_plan()
 }
 
+// Whether this is an empty file or an empty plan. A damaged plan may have held anything.
+pub fn has_nothing_to_lose(file: [u8]) -> Bool {
+  claim if file.is_empty() { result }
+  claim if result and not file.is_empty() { decode(file) never fails }
+
+  // A single layer, symbol or placement is something to lose.
+  claim every contents: Draft {
+    if holds(file, contents) and contents.keeps_the_rules() {
+      result == (contents.layers.size + contents.symbols.size + contents.placements.size == 0)
+    }
+  }
+
+  if file.is_empty() { return true }
+  floor = decode(file) catch _ { return false }
+  floor.is_empty()
+}
+
 // Whether this is a whole file, with these contents.
 spec fn holds(file: [u8], contents: Draft) -> Bool {
   end = file.size - checksum_size

@@ -33,6 +33,15 @@ echo "removed the symbol 'row'" | diff - notes
 "$PROGRAM" show wedding.plan | "$PROGRAM" build /dev/stdin -o again.plan > /dev/null
 cmp wedding.plan again.plan
 
+# If a step of an edit fails, its empty output doesn't replace the plan.
+code=0
+"$PROGRAM" show wedding.plan | sed 's/(/' 2> /dev/null \
+  | "$PROGRAM" build /dev/stdin -o wedding.plan > printed 2> notes || code=$?
+[ "$code" = 1 ]
+[ ! -s printed ]
+grep -q 'the text is empty' notes
+cmp wedding.plan again.plan
+
 # Imports into one plan at the same time are all kept.
 for _ in 1 2 3 4 5 6 7 8; do
   "$PROGRAM" import hall.plan garden.plan --symbol cake -o hall.plan > /dev/null 2>&1 &

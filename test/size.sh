@@ -40,6 +40,12 @@ echo "removed the symbol 'wide'" | diff - notes
 "$PROGRAM" build both.txt -o again > /dev/null
 "$PROGRAM" count again | diff crew -
 
+# Empty text is refused once the plan that it would replace has been read.
+code=0
+"$PROGRAM" build /dev/null -o again 2> notes || code=$?
+[ "$code" = 1 ]
+grep -q 'the text is empty' notes
+
 # A symbol that contains itself by way of the whole chain is rejected.
 sed "s/^furniture s0.*/symbol s0/; s/^symbol wide/place s$size/" a.txt | grep -v '^place wide' > loop.txt
 code=0
