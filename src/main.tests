@@ -117,6 +117,15 @@ test "import refuses what it can't do, and says when there was nothing to place"
   })
 }
 
+test "a mistyped layer refuses the import" with scenarios {
+  with_garden(() => {
+    before = read_file_bytes("hall")
+    expect run_command("import hall garden --on rian -o hall")
+      == refusal("garden: neither plan has a layer named 'rian'")
+    expect read_file_bytes("hall") == before
+  })
+}
+
 test "a plan can be imported into itself, in place" with scenarios {
   with_hall(() => {
     expect run_command("import hall ./hall --at 9,9 -o hall").exit_code == 0
