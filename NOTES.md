@@ -1,11 +1,7 @@
 # Notes
 
 ## Open questions about the spec
-SPEC.md is a short brief, so these were decided here.
-- **Should `import --on` need a layer that one of the plans has?** It doesn't, since that's the only
-  way to add a layer of your own to a saved plan. So `--on rian` adds a layer that's shown, says so,
-  and counts furniture that `--on rain` would have hidden. The alternative is to refuse it, as text
-  does, and have `layers` add layers.
+There are none.
 
 ## Rules that must always hold
 1. The crew's count is exactly the furniture that stands on the floor: nothing hidden, nothing that's
@@ -22,6 +18,7 @@ SPEC.md is a short brief, so these were decided here.
 8. A plan defines every layer that it uses, and only `layers` changes the setting of one.
 9. Adding a layer moves nothing, and changes neither the count nor another layer's setting.
 10. Empty text never replaces a plan that has anything in it.
+11. An import never makes up a layer that neither plan has.
 
 ## Other rules
 - What a plan "really needs" is the furniture that's placed, at any depth, and not hidden. A placement
@@ -37,7 +34,8 @@ SPEC.md is a short brief, so these were decided here.
   from the same file are never merged with each other.
 - An import matches layers by name. If the two plans disagree about one, the plan that's imported
   into keeps its own setting, and the command says so.
-- A layer that's new to a plan comes with the other plan's setting, or is shown if it has none.
+- `import --on` is refused unless one of the two plans defines the layer, even if the import would
+  place nothing. A layer that only the other plan defines comes with that plan's setting.
 - `layers --add` makes a layer that's shown, and leaves one that the plan already has as it is. Layers
   are added before `--hide` and `--show` take effect, whatever the order of the options. Those two
   refuse a layer that's neither in the plan nor being added. A purge removes an added layer if nothing

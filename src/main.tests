@@ -90,6 +90,7 @@ test "import merges what matches, renames what clashes and prints the new count"
 
 test "import places one symbol where it's told to" with scenarios {
   with_garden(() => {
+    expect run_command("layers hall --add late -o hall").exit_code == 0
     options = "--symbol pair --at -5,7 --turn -90 --mirror --on late --on rain"
     expect run_command("import hall garden {options} -o hall").exit_code == 0
     expect run_command("show hall").stdout

@@ -21,17 +21,26 @@ pub NoSuchSymbol is Shown {
   fn text(self) -> Text { "there's no symbol named '{@name}'" }
 }
 
+pub data NoSuchLayer { name: Name }
+
+pub NoSuchLayer is Shown {
+  fn text(self) -> Text { "neither plan has a layer named '{@name}'" }
+}
+
 pub fn merge(floor: Plan, other: Plan, request: Request) -> Merged {
   // free_name would take 2^63 clashes to overflow.
   claim never panics except [free_name]
 
-  // It's refused just if there's no such symbol, or if a position wouldn't fit.
+  // It's refused just if there's no such layer or symbol, or if a position wouldn't fit.
   claim fails
-    == if request.symbol is some(name) {
-      every symbol in other.symbols { symbol.name != name }
-    } else {
-      nesting.any_out_of_range(other.placements, request.pose)
-    }
+    == ((any layer in request.layers {
+      not floor.layers.has(layer) and not other.layers.has(layer)
+    })
+      or if request.symbol is some(name) {
+        every symbol in other.symbols { symbol.name != name }
+      } else {
+        nesting.any_out_of_range(other.placements, request.pose)
+      })
 
   // The floor has what it had, and the arrangement as it was drawn, and nothing else.
   claim if succeeds {
@@ -71,11 +80,11 @@ pub fn merge(floor: Plan, other: Plan, request: Request) -> Merged {
     }
   }
 
-  // A layer that's new comes with the other plan's setting, or is shown if it has none.
+  // A layer that's new comes with the other plan's setting.
   claim if succeeds {
     every name: Name {
       if result.floor.layers.has(name) and not floor.layers.has(name) {
-        result.floor.layers.get(name) == (other.layers.get(name) else Visibility.shown)
+        result.floor.layers.get(name) == other.layers.get(name)
       }
     }
   }
@@ -90,6 +99,10 @@ pub fn merge(floor: Plan, other: Plan, request: Request) -> Merged {
     joint = joint_search(floor, other, piece)
     layout.other_layers_are_ignored(result.floor, search_for(result.floor, piece), joint)
     layout.other_layers_are_ignored(floor, search_for(floor, piece), joint)
+  }
+
+  for name in request.layers {
+    if not floor.layers.has(name) and not other.layers.has(name) { fail NoSuchLayer { name } }
   }
 
   chosen = arrangement(other, request.symbol)
@@ -288,11 +301,11 @@ fn merge_layers(
   wanted: [Name],
   edit notes: List<Text>,
 ) -> Map<Name, Visibility> {
+  proved require every name in wanted { ours.has(name) or theirs.has(name) }
   claim every name, visibility in ours { result.get(name) == visibility }
   claim every name: Name {
     if not ours.has(name) {
-      result.get(name)
-        == if wanted.has(name) { theirs.get(name) else Visibility.shown } else { none }
+      result.get(name) == if wanted.has(name) { theirs.get(name) } else { none }
     }
   }
 
@@ -305,7 +318,7 @@ fn merge_layers(
         )
       }
     } else {
-      visibility = theirs.get(name) else Visibility.shown
+      visibility = theirs[name]
       layers[name] = visibility
       notes.push("added the layer '{name}', which is {visibility.name}")
     }

@@ -1,4 +1,5 @@
 import ./count
+import ./layers { add }
 import ./model
 import ./plan_file
 import ./purge
@@ -45,7 +46,7 @@ test "a new name is one that neither plan has" {
 
 test "one symbol can be placed, and brings only what it needs" {
   request = Request { symbol: "table", pose: Pose { x: 5, turns: 1 }, layers: ["late"] }
-  expect merge(source.parse(""), banquet("1x1"), request).floor == source.parse("""
+  expect merge(source.parse("layer late"), banquet("1x1"), request).floor == source.parse("""
     layer late
     furniture chair 1x1 Chair
     symbol table
@@ -79,6 +80,17 @@ test "our layers keep their settings, and new ones bring theirs" {
   ]
 }
 
+test "a layer has to be one that either plan defines, even if nothing would be placed" {
+  theirs = source.parse("layer band hidden\nfurniture peg 1x1\n{each("place peg", "")}")
+  request = Request { symbol: each(none, some(Name("peg"))), layers: ["band", "rain", "rian"] }
+  expect merge(source.parse("layer rain"), theirs, request) fails NoSuchLayer { name: "rian" }
+}
+
+test "a layer that only the other plan defines comes with its setting, though unused there" {
+  theirs = source.parse("layer band {each("hidden", "")}\nfurniture peg 1x1\nplace peg")
+  expect merge(source.parse(""), theirs, Request { layers: ["band"] }).floor.layers == theirs.layers
+}
+
 fn spelled(pieces: [model.Standing]) -> List<Text> { pieces.map(piece => "{piece}").sorted() }
 
 test "an import adds just the other plan's pieces, and a second adds no symbols" (
@@ -104,12 +116,17 @@ test "an import brings just the symbols and layers that it needs, under the righ
   b: model.Recipe,
   outer: model.PartRecipe,
 ) {
-  // A purged plan often lacks a layer that the other has.
-  ours = each(a.plan(), purge.purge(a.plan()))
+  // A purged plan often lacks a layer that the other has, and only ours ever has `late`.
+  ours = each(a.plan(), purge.purge(a.plan()), add(a.plan(), ["late"]))
   theirs = b.plan()
   asked: Size? = each(none, some(outer.symbol % theirs.symbols.size))
   layers: List<Name> = each(outer.layer_names(), ["late"])
   request = Request { symbol: asked.map(id => theirs.symbols[id].name), pose: outer.pose(), layers }
+  if layers.has("late") and not ours.layers.has("late") {
+    expect merge(ours, theirs, request) fails NoSuchLayer { name: "late" }
+    return
+  }
+
   merged = merge(ours, theirs, request).floor
 
   chosen: List<Placement> = if asked is some(symbol) {
@@ -124,7 +141,7 @@ test "an import brings just the symbols and layers that it needs, under the righ
   var settings = copy ours.layers
   wanted = model.layers_reached(theirs.symbols, chosen).keys()
   for layer in if chosen.is_empty() { wanted } else { wanted + layers } {
-    if not settings.has(layer) { settings[layer] = theirs.layers.get(layer) else :shown }
+    if not settings.has(layer) { settings[layer] = theirs.layers[layer] }
   }
 
   expect merged.layers == settings
