@@ -380,6 +380,63 @@ test "any text replaces any plan, except that empty text never loses anything" (
   })
 }
 
+const banquet = """
+  layer rain hidden
+  furniture chair 450x450 'Gold chair'
+  furniture top 1800x750 'Banquet table'
+  symbol table
+    place top
+    place chair at -450,-650
+    place chair at 450,-650
+  end
+  place table at 1000,2000
+  place table at 4000,2000
+  place table at 7000,2000 on rain
+  """
+
+fn banquet_sheet(hidden: Str) -> Text {
+  """
+    Count  Furniture      Size
+        2  Banquet table  1800 x 750 mm
+        4  Gold chair     450 x 450 mm
+    Hidden layers, not counted: {hidden}
+
+    """
+}
+
+test "a plan outlasts empty text and a mistyped layer, and then takes a layer of its own"
+    with scenarios {
+  files: [(Str, [u8])] = [
+    ("hall.txt", banquet),
+    ("empty.txt", ""),
+    ("comments.txt", "# The main hall\n\n   # place table\n"),
+  ]
+  scenarios.run(main, autostart: false, files: files, () => {
+    expect run_command("build hall.txt -o hall") == CommandResult { stdout: banquet_sheet("rain") }
+    before = read_file_bytes("hall")
+    for text in ["empty.txt", "comments.txt"] {
+      expect run_command("build {text} -o hall")
+        == refusal("{text}: the text is empty, so it won't replace hall")
+    }
+
+    expect run_command("build empty.txt -o blank")
+      == CommandResult { stdout: "No furniture is needed.\n" }
+    expect run_command("import hall hall --symbol table --at 0,5000 --on rian -o hall")
+      == refusal("hall: neither plan has a layer named 'rian'")
+    expect read_file_bytes("hall") == before
+
+    expect run_command("layers hall --hide late --add late --add rain -o hall")
+      == CommandResult { stdout: banquet_sheet("late, rain") }
+    expect run_command("import blank hall --symbol table --on late -o blank") == CommandResult {
+      stdout: "No furniture is needed.\nHidden layers, not counted: late\n",
+      stderr: "added the layer 'late', which is hidden\n",
+    }
+
+    last = run_command("import hall hall --symbol table --at 0,5000 --on late -o hall")
+    expect last.exit_code == 0 and last.stdout == banquet_sheet("late, rain")
+  })
+}
+
 test "a count that's lost after the plan was saved has its own exit code" with scenarios {
   with_hall(() => {
     process = start_command("build hall.txt -o new")
