@@ -13,12 +13,16 @@ There are none.
 4. No two symbols in a plan have the same name.
 5. No symbol contains itself, however indirectly.
 6. Removing unused definitions takes nothing from the plan, not even from a hidden layer.
-7. A saved plan reads back as it was, and is never half written. A refused command changes no file,
-   and a run that may have changed one is never reported as refused.
+7. A saved plan reads back as it was. Neither a plan nor a drawing is ever half written. A refused
+   command changes no file, and a run that may have changed one is never reported as refused.
 8. A plan defines every layer that it uses, and only `layers` changes the setting of one.
 9. Adding a layer moves nothing, and changes neither the count nor another layer's setting.
 10. Empty text never replaces a plan that has anything in it.
 11. An import never makes up a layer that neither plan has.
+12. The drawing and the list have exactly the counted furniture, each piece once, where it stands.
+13. A piece is reported as overlapping just when it overlaps another.
+14. Breaking up a placement changes neither the list nor the drawing.
+15. `draw` replaces nothing but an empty file or one of its own drawings, so never a plan.
 
 ## Other rules
 - What a plan "really needs" is the furniture that's placed, at any depth, and not hidden. A placement
@@ -54,10 +58,19 @@ There are none.
   signed 64-bit number. A command that would go past that is refused. A nested part may stand further
   out, but then can't be broken out. What's hidden or never placed doesn't count toward the number of
   times, so showing a layer can be refused.
-- `--symbol`, `--at`, `--turn` and `-o` can't be given twice. A second `--mirror` changes nothing.
-- `-o` may name the plan that's being changed, or any other plan, which it replaces. It won't replace
-  the plan that's imported from, or a file that doesn't begin as a plan does. An empty file is replaced.
+- `--symbol`, `--at`, `--turn`, `--allow` and `-o` can't be given twice. A second `--mirror` changes nothing.
+- Where a command saves a plan, `-o` may name the plan that's being changed, or any other plan, which
+  it replaces. It won't replace the plan that's imported from, or a file that doesn't begin as a plan
+  does, such as a drawing. An empty file is replaced.
 - `-o` may replace a damaged plan, other than from empty text, so that it can be built again. Any file
   that begins with `VENUEFP1` is taken for a plan there.
 - The binary format is this program's own. A plan's file is the 8 bytes `VENUEFP1`, then the plan in
   Stet's byte format, then the CRC-32 of both, low byte first.
+- Any file that begins with a drawing's first two lines is taken for one, so `draw` replaces a drawing
+  that was edited further down. The second line is a comment that says so.
+- The limit of 1000000 mm is on where a piece ends up. The symbols that hold it may stand anywhere.
+  A plan that breaks both of `draw`'s limits is refused for its number of pieces.
+- A piece that stands wholly on another, as a chair on a dance floor does, overlaps it by the whole
+  way to the nearest edge.
+- The list's numbers and positions have no thousands separators.
+- In the drawing, "larger" goes by area.
