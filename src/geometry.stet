@@ -54,8 +54,23 @@ pub fn Pose.around(self, inner: Pose) -> Pose? {
     }
   }
 
-  across = if @is_mirrored { -i128(inner.x) } else { i128(inner.x) }
-  up = i128(inner.y)
+  @widened().around(inner.widened()).narrowed()
+}
+
+// A pose that's made of nested ones, whose positions may add up to more than an Int holds.
+pub data WidePose { x: i128, y: i128, turns: Turns, is_mirrored: Bool }
+
+pub fn Pose.widened(self) -> WidePose {
+  WidePose { x: @x, y: @y, turns: @turns, is_mirrored: @is_mirrored }
+}
+
+pub fn WidePose.narrowed(self) -> Pose? {
+  Pose { x: try Int.of(@x), y: try Int.of(@y), turns: @turns, is_mirrored: @is_mirrored }
+}
+
+pub fn WidePose.around(self, inner: WidePose) -> WidePose {
+  across = if @is_mirrored { -inner.x } else { inner.x }
+  up = inner.y
   (dx, dy) = match @turns {
     0 => (across, up)
     1 => (-up, across)
@@ -65,9 +80,9 @@ pub fn Pose.around(self, inner: Pose) -> Pose? {
 
   // A mirror reverses the direction of the turns inside it.
   inner_turns = if @is_mirrored { 4 - inner.turns } else { inner.turns }
-  Pose {
-    x: try Int.of(dx + @x),
-    y: try Int.of(dy + @y),
+  WidePose {
+    x: dx + @x,
+    y: dy + @y,
     turns: (@turns + inner_turns) % 4,
     is_mirrored: @is_mirrored != inner.is_mirrored,
   }

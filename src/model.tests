@@ -127,14 +127,13 @@ pub fn flatten(
 // Every piece, hidden or not.
 pub fn all_pieces(floor: Plan) -> List<Standing> { flatten(floor.symbols, floor.placements) }
 
+pub fn visible_pieces(floor: Plan) -> List<Standing> {
+  all_pieces(floor).filter(standing => standing.layers.all(layer => floor.layers[layer] == :shown))
+}
+
 pub fn counts(floor: Plan) -> Map<Piece, Int> {
   var totals = Map<Piece, Int>()
-  for standing in all_pieces(floor) {
-    if standing.layers.all(layer => floor.layers[layer] == :shown) {
-      totals.increment(standing.piece)
-    }
-  }
-
+  for standing in visible_pieces(floor) { totals.increment(standing.piece) }
   totals
 }
 

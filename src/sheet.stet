@@ -1,12 +1,10 @@
 // The furniture count as the setup crew reads it.
 import unicode
 import ./count
-import ./plan { Plan, Shape }
+import ./plan { Piece, Plan, Shape }
 
 pub fn text(floor: Plan) -> Text {
-  entries = count.furniture(floor).entry_list().sorted_by(entry => {
-    (unicode.name_key(entry.key.description), entry.key.description, dimensions(entry.key.shape))
-  })
+  entries = count.furniture(floor).entry_list().sorted_by(entry => row_order(entry.key))
 
   var rows: List<List<Text>> = [["Count", "Furniture", "Size"]]
   for entry in entries {
@@ -25,6 +23,11 @@ pub fn text(floor: Plan) -> Text {
   }
 
   sheet
+}
+
+// What the count's rows are sorted by.
+pub fn row_order(piece: Piece) -> (Text, Text, (Int, Int)) {
+  (unicode.name_key(piece.description), piece.description, dimensions(piece.shape))
 }
 
 fn dimensions(shape: Shape) -> (Int, Int) {
