@@ -137,6 +137,41 @@ pub fn counts(floor: Plan) -> Map<Piece, Int> {
   totals
 }
 
+// How far a piece extends in the direction of (dx, dy), times the length of that.
+fn Standing.extent(self, dx: Int, dy: Int) -> F64 {
+  center = F64(@matrix.dx * dx + @matrix.dy * dy)
+  match @piece.shape {
+    :round(diameter) => center + F64(diameter) / 2.0 * F64(dx * dx + dy * dy).sqrt()
+    :rectangle(width, depth) => {
+      across = (@matrix.xx * dx + @matrix.yx * dy).abs() * width
+      along = (@matrix.xy * dx + @matrix.yy * dy).abs() * depth
+      center + F64(across + along) / 2.0
+    }
+  }
+}
+
+// Tries every direction that could be the best for pieces that are a few millimeters across.
+fn can_slide_clear(fixed: Standing, moving: Standing, allowance: Int) -> Bool {
+  for dx in -12..=12 {
+    for dy in -12..=12 {
+      length = F64(dx * dx + dy * dy).sqrt()
+      slide = fixed.extent(dx, dy) + moving.extent(-dx, -dy)
+
+      // This only makes up for rounding. Such small pieces never come so close to a tie.
+      if length > 0.0 and slide <= F64(allowance) * length + 1e-9 { return true }
+    }
+  }
+
+  false
+}
+
+pub fn overlapping(pieces: [Standing], allowance: Int) -> List<Bool> {
+  List.filled_by(pieces.size, at => {
+    others = pieces[..at] + pieces[at + 1..]
+    others.any(other => not can_slide_clear(other, pieces[at], allowance))
+  })
+}
+
 // Each placement at any depth, hidden or not, as often as it's reached.
 pub fn reached(symbols: [Symbol], placements: [Placement]) -> List<Placement> {
   placements.flat_map(
