@@ -11,18 +11,26 @@ pub fn text(floor: Plan) -> Text {
     rows.push([entry.value.with_commas(), entry.key.description, size_text(entry.key.shape)])
   }
 
-  var sheet: Text = if entries.is_empty() {
-    "No furniture is needed.\n"
+  laid_out(rows, [:right], hidden_line(floor))
+}
+
+pub const nothing_needed = "No furniture is needed."
+
+// A table of the furniture, whose first row is its heading, and then the line on hidden layers.
+pub fn laid_out(rows: [List<Text>], alignments: [unicode.Align], hidden: Text?) -> Text {
+  var sheet: Text = if rows.size > 1 {
+    unicode.format_table(rows, alignments)
   } else {
-    unicode.format_table(rows, [:right])
+    "{nothing_needed}\n"
   }
 
-  hidden = floor.layers.keys().filter(layer => floor.layers[layer] == :hidden).sorted()
-  if not hidden.is_empty() {
-    sheet.add("Hidden layers, not counted: {hidden.join(", ")}\n")
-  }
-
+  if hidden is some(line) { sheet.add("{line}\n") }
   sheet
+}
+
+pub fn hidden_line(floor: Plan) -> Text? {
+  hidden = floor.layers.keys().filter(layer => floor.layers[layer] == :hidden).sorted()
+  if hidden.is_empty() { none } else { "Hidden layers, not counted: {hidden.join(", ")}" }
 }
 
 // What the count's rows are sorted by.
@@ -37,7 +45,7 @@ fn dimensions(shape: Shape) -> (Int, Int) {
   }
 }
 
-fn size_text(shape: Shape) -> Text {
+pub fn size_text(shape: Shape) -> Text {
   match shape {
     :rectangle(width, depth) => "{width} x {depth} mm"
     :round(diameter) => "{diameter} mm round"
