@@ -138,7 +138,7 @@ pub fn counts(floor: Plan) -> Map<Piece, Int> {
 }
 
 // How far a piece extends in the direction of (dx, dy), times the length of that.
-fn Standing.extent(self, dx: Int, dy: Int) -> F64 {
+pub fn Standing.extent(self, dx: Int, dy: Int) -> F64 {
   center = F64(@matrix.dx * dx + @matrix.dy * dy)
   match @piece.shape {
     :round(diameter) => center + F64(diameter) / 2.0 * F64(dx * dx + dy * dy).sqrt()

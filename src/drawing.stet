@@ -1,0 +1,30 @@
+// The drawing: an SVG file that prints on one landscape A4 page.
+import markup
+import ./figures
+import ./paper { View }
+import ./room { Room }
+
+const signature = """
+  <?xml version="1.0" encoding="UTF-8"?>
+  <!-- Made by floorplan draw, which may replace any file that begins with these two lines. -->
+
+  """
+
+pub fn has_signature(file: [u8]) -> Bool { file.starts_with(signature) }
+
+const opening = """
+  <svg xmlns="http://www.w3.org/2000/svg" width="297mm" height="210mm" viewBox="0 0 297 210" style="background: #fff">
+  <style>@page \{ size: A4 landscape; margin: 0 }</style>
+
+  """
+
+pub fn encode(room: Room) -> List<u8> {
+  contents: Html = if room.pieces.is_empty() { "" } else { furnished(room) }
+  concat([signature, opening, contents.xml(), "</svg>\n"])
+}
+
+fn furnished(room: Room) -> Html {
+  view = View.fitting(room.pieces, paper.printable)
+  shapes = figures.of(room, view).map(figure => figure.svg())
+  "<g id=\"pieces\">\n{shapes}</g>\n"
+}

@@ -1,0 +1,107 @@
+import ./model
+import ./overlap
+import ./paper { Area }
+import ./source
+import ./svg { Element, is_near, is_within }
+
+fn drawn(text: Str, allowance: overlap.Allowance = 0) -> List<Element> {
+  svg.elements(encode(Room(source.parse(text), allowance)))
+}
+
+fn shapes_in(elements: [Element]) -> List<Element> { elements.filter(one => one.is_shape()) }
+
+fn bounds(shapes: [Element]) -> Area {
+  areas = shapes.map(shape => shape.area())
+  (left, top) = (least(areas.map(area => area.left)), least(areas.map(area => area.top)))
+  right = -least(areas.map(area => -area.right()))
+  bottom = -least(areas.map(area => -area.bottom()))
+  Area { left, top, width: right - left, height: bottom - top }
+}
+
+fn least(numbers: [F64]) -> F64 { numbers.min() else panic("there's a shape") }
+
+test "a drawing is one landscape A4 page, and is known by its first lines" {
+  file = encode(Room(source.parse(each("", "furniture a 1x1\nplace a")), 0))
+  page = svg.elements(file)[0]
+  expect page.tag == "svg" and page.attributes["xmlns"] == "http://www.w3.org/2000/svg"
+  expect page.attributes["width"] == "297mm" and page.attributes["height"] == "210mm"
+  expect page.attributes["viewBox"] == "0 0 297 210"
+  expect has_signature(file)
+}
+
+test "the furniture fills the page, whatever its size and wherever it stands" {
+  size = each("1x1", "round 450", "3000x1", "1x3000")
+  lines = each(
+    "place a",
+    "place a at 998000,-998000",
+    "place a at -998000,5\nplace a at 998000,5",
+    "place a at 0,-998000\nplace a at 998000,998000",
+  )
+  shapes = shapes_in(drawn("furniture a {size}\n{lines}"))
+  all = bounds(shapes)
+  expect is_within(all, paper.printable)
+  expect all.width > 250.0 or all.height > 170.0
+  expect shapes.all(shape => shape.area().width > 0.0 and shape.area().height > 0.0)
+}
+
+test "a rectangle marks the edge that it faces, even beneath its twin" {
+  turns = each(0..4)
+  elements = drawn("furniture a 400x400\nplace a turn {turns * 90}\nplace a turn {turns * 90 + 90}")
+  [first, second, one, other] =
+    elements.filter(one => one.group == "pieces") else panic("two shapes, and then two marks")
+  body = first.area()
+  expect second.area() == body
+  var edges = List<Int>()
+  for mark in [one.area(), other.area()] {
+    expect is_within(mark, body) and mark.width * mark.height < body.width * body.height / 4.0
+    is_flat = is_near(mark.width, body.width)
+    if is_flat and is_near(mark.top, body.top) { edges.push(0) }
+    if not is_flat and is_near(mark.left, body.left) { edges.push(1) }
+    if is_flat and is_near(mark.bottom(), body.bottom()) { edges.push(2) }
+    if not is_flat and is_near(mark.right(), body.right()) { edges.push(3) }
+  }
+
+  expect edges == [turns, (turns + 1) % 4].sorted()
+}
+
+test "larger pieces lie beneath smaller ones" {
+  text = "furniture a 450x450\nfurniture b round 4000\nfurniture c 4000x4000\nfurniture d 9000x10\n"
+  shapes = shapes_in(drawn("{text}place a\nplace b\nplace c\nplace d"))
+  scale = shapes[0].area().width / 4000.0
+  expect shapes.map(shape => "{shape.tag} {(shape.area().width / scale).round()}")
+    == ["rect 4000", "circle 4000", "rect 450", "rect 9000"]
+}
+
+type Little = Int where 0 <= it <= 4
+
+test "each of the model's pieces is drawn once, to scale with y up, and red just if it overlaps" (
+  recipe: model.Recipe,
+  allowance: Little,
+) {
+  floor = recipe.plan()
+  wanted = model.visible_pieces(floor)
+  elements = svg.elements(encode(Room(floor, allowance)))
+  var shapes = shapes_in(elements)
+  expect shapes.size == wanted.size
+  expect elements.all(one => one.is_shape() or not one.is_red())
+  if wanted.is_empty() { return }
+
+  all = bounds(shapes)
+  left = least(wanted.map(one => -one.extent(-1, 0)))
+  top = -least(wanted.map(one => -one.extent(0, 1)))
+  scale = all.width / (-least(wanted.map(one => -one.extent(1, 0))) - left)
+  for at, is_overlapping in model.overlapping(wanted, allowance) {
+    one = wanted[at]
+    found = shapes.find_where(shape => {
+      area = shape.area()
+      (shape.tag == "circle") == (one.piece.shape is :round(_))
+        and shape.is_red() == is_overlapping
+        and is_near(area.left, all.left + (-one.extent(-1, 0) - left) * scale)
+        and is_near(area.right(), all.left + (one.extent(1, 0) - left) * scale)
+        and is_near(area.top, all.top + (top - one.extent(0, 1)) * scale)
+        and is_near(area.bottom(), all.top + (top + one.extent(0, -1)) * scale)
+    })
+
+    _ = shapes.remove(found else panic("{one} isn't drawn"))
+  }
+}

@@ -1,0 +1,82 @@
+// Draws the pieces' shapes.
+import markup
+import math { pi }
+import ./paper { Area, View, mm }
+import ./pieces { Facing, PlacedPiece }
+import ./room { Room }
+
+// One outline on the page. Pieces that are stacked exactly on each other share a figure, so that
+// none of them hides another's number or the edge that it faces.
+pub data Figure {
+  area: Area,
+  is_round: Bool,
+  is_overlapping: Bool,
+  numbers: List<Int>,
+  facings: List<Facing>,
+}
+
+// The figures from the bottom up, which is from the largest to the smallest.
+pub fn of(room: Room, view: View) -> List<Figure> {
+  order = List.filled_by(room.pieces.size, at => at).sorted_by(at => stacking(room.pieces[at]))
+  order.chunks_by(at => stacking(room.pieces[at])).map(stack => Figure {
+    area: view.area_of(room.pieces[stack[0]]),
+    is_round: room.pieces[stack[0]].piece.shape is :round(_),
+    is_overlapping: room.is_overlapping[stack[0]],  // With one outline, all overlap or none does.
+    numbers: stack.map(at => at + 1),
+    facings: Facing.all.filter(facing => stack.any(at => room.pieces[at].facing() == facing)),
+  })
+}
+
+// Larger pieces come first, and two pieces tie just if they have the same outline.
+fn stacking(placed: PlacedPiece) -> (F64, (Int, Int), Int, Int) {
+  (along_x, along_y) = placed.span()
+  size = F64(along_x * along_y) * if placed.piece.shape is :round(_) { pi / 4.0 } else { 1.0 }
+  (-size, (along_x, along_y), -placed.pose.y, placed.pose.x)
+}
+
+// Lines get thinner on a small figure, so that they don't fill it.
+fn Figure.line_width(self) -> F64 { min(0.2, min(@area.width, @area.height) / 25.0) }
+
+// The strip along the inside of an edge that marks it.
+fn Figure.mark(self, facing: Facing) -> Area {
+  thickness = min(1.0, min(@area.width, @area.height) / 8.0)
+  match facing {
+    :up => Area { ..@area, height: thickness }
+    :left => Area { ..@area, width: thickness }
+    :down => Area { ..@area, top: @area.bottom() - thickness, height: thickness }
+    :right => Area { ..@area, left: @area.right() - thickness, width: thickness }
+  }
+}
+
+pub fn Figure.svg(self) -> Html {
+  // In black and white, an overlapping piece is the only thing that's shaded.
+  (fill, stroke) = if @is_overlapping { ("#ff6060", "#c00000") } else { ("#fff", "#000") }
+  line = mm(@line_width() * if @is_overlapping { 2.0 } else { 1.0 })
+  area = @area
+  shape: Html = if @is_round {
+    """
+      <circle cx="{mm(area.center_x())}" cy="{mm(area.center_y())}" r="{mm(area.width / 2.0)}" fill="{fill}" stroke="{stroke}" stroke-width="{line}"/>
+
+      """
+  } else {
+    """
+      <rect x="{mm(area.left)}" y="{mm(area.top)}" width="{mm(area.width)}" height="{mm(area.height)}" fill="{fill}" stroke="{stroke}" stroke-width="{line}"/>
+
+      """
+  }
+
+  Html.join(@numbers.map(_ => shape) + @facings.map(facing => @mark_svg(facing)))
+}
+
+fn Figure.mark_svg(self, facing: Facing) -> Html {
+  mark = @mark(facing)
+  (x1, y1, x2, y2, thickness) = match facing {
+    :up | :down => (mark.left, mark.center_y(), mark.right(), mark.center_y(), mark.height)
+    :left | :right => (mark.center_x(), mark.top, mark.center_x(), mark.bottom(), mark.width)
+  }
+
+  """
+    <line x1="{mm(x1)}" y1="{mm(y1)}" x2="{mm(x2)}" y2="{mm(y2)}" stroke="#000" stroke-width="{mm(thickness)}"/>
+
+    """
+}

@@ -1,0 +1,77 @@
+// Reads a drawing back, for tests. It relies on each element having a line of its own.
+import ./paper { Area }
+
+// `group` is the id of the group that it's in.
+pub data Element { group: Text, tag: Text, attributes: Map<Text, Text>, text: Text }
+
+pub fn elements(file: [u8]) -> List<Element> {
+  var found = List<Element>(), group = ""
+  for line in (file.utf8() else panic("a drawing is UTF-8")).lines() {
+    if line == "</g>" { group = "" }
+    if not line.bytes[1].is_letter() { continue }
+    (opening, rest) = line[1..].cut('>')
+    (tag, pairs) = opening.cut(' ')
+    var attributes = Map<Text, Text>()
+    for pair in (pairs else "").split('"').list().chunks(2) {
+      if pair is [name, value] { attributes[name.trim().trim_suffix("=")] = value }
+    }
+
+    if tag == "g" {
+      group = attributes["id"]
+    } else {
+      found.push(Element { group, tag, attributes, text: plain_text(rest else "") })
+    }
+  }
+
+  found
+}
+
+fn plain_text(marked_up: Str) -> Text {
+  runs = marked_up.split('>').map(run => run.cut('<').0)
+  runs.join("")
+    .replace("&lt;", "<")
+    .replace("&gt;", ">")
+    .replace("&quot;", "\"")
+    .replace("&#39;", "'")
+    .replace("&amp;", "&")
+}
+
+pub fn Element.number(self, name: Str) -> F64 {
+  @attributes[name].to_float() else panic("it's a number")
+}
+
+// What a rectangle, a circle or a line along x or y covers.
+pub fn Element.area(self) -> Area {
+  if @tag == "rect" {
+    (width, height) = (@number("width"), @number("height"))
+    return Area { left: @number("x"), top: @number("y"), width, height }
+  }
+
+  if @tag == "circle" {
+    return paper.centered(@number("cx"), @number("cy"), 2.0 * @number("r"), 2.0 * @number("r"))
+  }
+
+  (x1, y1, x2, y2) = (@number("x1"), @number("y1"), @number("x2"), @number("y2"))
+  width = if x1 == x2 { @number("stroke-width") } else { (x2 - x1).abs() }
+  height = if y1 == y2 { @number("stroke-width") } else { (y2 - y1).abs() }
+  paper.centered((x1 + x2) / 2.0, (y1 + y2) / 2.0, width, height)
+}
+
+pub fn Element.is_shape(self) -> Bool { @tag == "rect" or @tag == "circle" }
+
+// Whether it has any color but a gray.
+pub fn Element.is_red(self) -> Bool {
+  colors = ["fill", "stroke"].filter_map(name => @attributes.get(name).map(color => copy color))
+  colors.any(color => color[1..].repeat(2) != color[1..3].repeat(color.size - 1))
+}
+
+// A thousandth of a millimeter is far more than a drawing's numbers are rounded by.
+pub fn is_near(a: F64, b: F64) -> Bool { (a - b).abs() < 0.001 }
+
+pub fn is_within(inner: Area, outer: Area) -> Bool {
+  roomy = outer.inset(-0.001)
+  roomy.left <= inner.left
+    and inner.right() <= roomy.right()
+    and roomy.top <= inner.top
+    and inner.bottom() <= roomy.bottom()
+}
