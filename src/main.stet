@@ -2,14 +2,17 @@
 import cli
 import io
 import system
+import ./drawing
 import ./explode
 import ./geometry { Pose, Turns }
 import ./layers
 import ./listing
 import ./merge
+import ./overlap { Allowance }
 import ./plan { Name, Plan }
 import ./plan_file
 import ./purge
+import ./room { Room }
 import ./sheet
 import ./source
 
@@ -22,6 +25,7 @@ type Command =
   | layers(plan: cli.File, LayerChanges)  // add, hide or show layers
   | count(plan: cli.File)  // print a plan's furniture count
   | show(plan: cli.File)  // print a plan as text, with the numbers of its placements
+  | draw(plan: cli.File, Draw)  // draw a plan for the crew, and list its pieces and overlaps
 
 data Output {
   out: cli.File,  // where to save the new plan
@@ -43,7 +47,13 @@ data LayerChanges {
   show: List<Name>,  // a layer to show
 } where not hide.any(name => show.has(name)), "a layer can't be both hidden and shown"
 
+data Draw {
+  out: cli.File,         // where to save the drawing, as SVG
+  allow: Allowance = 0,  // how many millimeters pieces may overlap without a warning
+}
+
 Command is cli.Cli { merge as "import" }
+Draw is cli.Cli { out as "-o --out FILE", allow as "--allow MM" }
 Output is cli.Cli { out as "-o --out FILE" }
 
 LayerChanges is cli.Cli {
@@ -78,6 +88,14 @@ Position is Shown, FromText {
 
 // A new plan, and what the user should know about how it was made.
 data Outcome { floor: Plan, notes: List<Text> = [] }
+
+// A file to save, and what to print once it's saved.
+data Product { file: List<u8>, summary: Text, notes: List<Text> = [] }
+
+table ProductKind | summary: Str {
+  plan            | "count"
+  drawing         | "list"
+}
 
 data Failure { message: Text, exit_code: u8 = 1 }
 
@@ -139,7 +157,21 @@ fn run(command: Command) {
     }
     :show(file) => print(listing.text(load(file)))
     :count(file) => print(count_sheet(load(file)))
+    :draw(file, options) => {
+      input = Input(file)
+      produce(options.out, :drawing, existing => draw(input, options, existing))
+    }
   }
+}
+
+fn draw(input: Input, options: Draw, existing: [u8]?) -> Product {
+  if existing is some(file) and not file.is_empty() and not drawing.has_signature(file) {
+    fail failure_in(options.out, "it isn't a drawing from this command, so it won't be replaced")
+  }
+
+  floor = input.plan()
+  shown = Room(floor, options.allow) catch e { fail failure_in(input.file, "{e}") }
+  Product { file: drawing.encode(shown), summary: shown.list() }
 }
 
 fn build(file: cli.File) -> Plan {
@@ -189,8 +221,8 @@ fn is_same_file(first: cli.File, second: cli.File) -> Bool {
   }
 }
 
-// A plan that `save`'s closure reads. That may be called twice, so a plan that comes from a pipe is
-// read beforehand. One in a file is read each time, since another run may have just changed it.
+// A plan that `produce`'s closure reads. That may be called twice, so a plan that comes from a pipe
+// is read beforehand. One in a file is read each time, since another run may have just changed it.
 type Input { file: cli.File, piped: Plan? }
 
 fn Input.new(file: cli.File) -> Input {
@@ -214,23 +246,32 @@ fn print(text: Str) {
   io.write_stdout(text) catch e { fail Failure { message: "can't print: {e.reason}" } }
 }
 
-// Saves the plan that `make` returns, and prints its count. `make` reads its inputs while this run
-// has its turn at `out`, so two runs that change one plan in place both take effect. It's given
-// what `out` holds then.
+// Saves the plan that `make` returns, and prints its count.
 fn save(out: cli.File, make: readonly fn([u8]?) -> Outcome fails Failure) {
-  var crew_sheet = "", notes = List<Text>()
-  var replaced: List<u8>? = none, is_made = false
-  io.update(out.path(), existing => {
+  produce(out, :plan, existing => {
     if existing is some(file) and not file.is_empty() and not plan_file.has_signature(file) {
       fail failure_in(out, "it isn't a floor plan file, so it won't be replaced")
     }
 
     outcome = make(existing)
-    crew_sheet = count_sheet(outcome.floor)
-    notes = outcome.notes
+    summary = count_sheet(outcome.floor)
+    Product { file: plan_file.encode(outcome.floor), summary, notes: outcome.notes }
+  })
+}
+
+// Saves the file that `make` returns, and prints its summary. `make` reads its inputs while this
+// run has its turn at `out`, so two runs that change one plan in place both take effect. It's given
+// what `out` holds then.
+fn produce(out: cli.File, kind: ProductKind, make: readonly fn([u8]?) -> Product fails Failure) {
+  var summary = "", notes = List<Text>()
+  var replaced: List<u8>? = none, is_made = false
+  io.update(out.path(), existing => {
+    product = make(existing)
+    summary = take product.summary
+    notes = take product.notes
     replaced = existing.map(file => copy file)
     is_made = true
-    plan_file.encode(outcome.floor)
+    take product.file
   }) catch io.Error(e) {
     // An update can fail after the new file has taken the old one's place.
     if is_made and not still_holds(out, replaced) {
@@ -244,9 +285,9 @@ fn save(out: cli.File, make: readonly fn([u8]?) -> Outcome fails Failure) {
   for note in notes { io.print_error(note) }
 
   // This has its own exit code, because running the command again might change the plan twice.
-  io.write_stdout(crew_sheet) catch e {
+  io.write_stdout(summary) catch e {
     fail Failure {
-      message: "the plan was saved, but its count wasn't printed: {e.reason}",
+      message: "the {kind.name} was saved, but its {kind.summary} wasn't printed: {e.reason}",
       exit_code: 3,
     }
   }

@@ -470,33 +470,35 @@ table Saving | arguments: Str {
 // A run makes fewer calls to the disk than this.
 const most_disk_calls = 60
 
+fn check_failing_disk(arguments: Str, out: Str) {
+  failures = each(1, 1000)
+  expect run_command("{arguments} -o wanted").exit_code == 0
+  before = read_file_bytes(out)
+  wanted = read_file_bytes("wanted")
+  good_calls = each(0..=most_disk_calls)
+  host = scenarios.main_host()
+  host.edit_disk(disk => disk.failing_calls = [good_calls] + List.filled(failures - 1, 0))
+  exit_code = run_command("{arguments} -o {out}").exit_code
+  host.edit_disk(disk => disk.failing_calls = [])
+
+  after = read_file_bytes(out)
+  expect match exit_code {
+    0 => after == wanted
+    1 => after == before
+    4 => after == before or after == wanted
+    else => false
+  }
+
+  // It's only in doubt about a file that it hasn't changed if it can't look at it either.
+  if exit_code == 4 and failures == 1 { expect after == wanted }
+  if good_calls == most_disk_calls { expect exit_code == 0 }
+}
+
 test "whichever call to the disk fails, the exit code says what became of the plan" with scenarios {
   set_time_limit(120s)
   saving = each(Saving.all)
   out = each("hall", "new")
-  failures = each(1, 1000)
-  with_garden(() => {
-    expect run_command("{saving.arguments} -o wanted").exit_code == 0
-    before = read_file_bytes(out)
-    wanted = read_file_bytes("wanted")
-    good_calls = each(0..=most_disk_calls)
-    host = scenarios.main_host()
-    host.edit_disk(disk => disk.failing_calls = [good_calls] + List.filled(failures - 1, 0))
-    exit_code = run_command("{saving.arguments} -o {out}").exit_code
-    host.edit_disk(disk => disk.failing_calls = [])
-
-    after = read_file_bytes(out)
-    expect match exit_code {
-      0 => after == wanted
-      1 => after == before
-      4 => after == before or after == wanted
-      else => false
-    }
-
-    // It's only in doubt about a plan that it hasn't changed if it can't look at it either.
-    if exit_code == 4 and failures == 1 { expect after == wanted }
-    if good_calls == most_disk_calls { expect exit_code == 0 }
-  })
+  with_garden(() => check_failing_disk(saving.arguments, out))
 }
 
 type Step =
@@ -658,4 +660,168 @@ test "empty text doesn't replace a plan that another run has just saved" with sc
 
 test "a plan can be imported into itself while another run replaces it" with scenarios {
   with_garden(() => check_concurrent("import hall hall -o hall", "import hall garden -o hall"))
+}
+
+const ballroom = """
+  layer rain hidden
+  furniture chair 450x450 'Gold chair'
+  furniture top 1800x750 'Banquet table'
+  furniture ring round 1500 'Round table'
+  furniture cake round 901 'Cake & <gifts>'
+  furniture floor 4000x4000 'Dance floor'
+  symbol pair
+    place ring
+    place chair at 900,0 turn 90
+    place chair at 0,-901
+  end
+  symbol head
+    place top
+    place chair at -450,650 turn 180
+  end
+  place pair at 5000,1000 mirror
+  place head at 0,3000 mirror turn 90
+  place top at 0,1200 turn 270
+  place cake at 700,4250
+  place cake at -825,1200
+  place floor at 5000,1000 on rain
+  place floor at 2000000,0 on rain
+  """
+
+const ballroom_sheet = """
+  Count  Furniture       Size
+      2  Banquet table   1800 x 750 mm
+      2  Cake & <gifts>  901 mm round
+      3  Gold chair      450 x 450 mm
+      1  Round table     1500 mm round
+  Hidden layers, not counted: rain
+
+  """
+
+const ballroom_rows = """
+  Piece     X     Y  Faces  Furniture       Size
+      1     0  3000  left   Banquet table   1800 x 750 mm
+      2     0  1200  right  Banquet table   1800 x 750 mm
+      3   700  4250  -      Cake & <gifts>  901 mm round
+      4  -825  1200  -      Cake & <gifts>  901 mm round
+      5  -650  3450  right  Gold chair      450 x 450 mm
+      6  4100  1000  right  Gold chair      450 x 450 mm
+      7  5000    99  up     Gold chair      450 x 450 mm
+      8  5000  1000  -      Round table     1500 mm round
+  Hidden layers, not counted: rain
+
+  """
+
+test "a room is listed with its overlaps, and is drawn the same once it's broken up"
+    with scenarios {
+  files: [(Str, [u8])] = [("room.txt", ballroom)]
+  scenarios.run(main, autostart: false, files: files, () => {
+    counted = CommandResult { stdout: ballroom_sheet }
+    expect run_command("build room.txt -o room.plan") == counted
+    expect run_command("draw room.plan -o room.svg")
+      == CommandResult { stdout: "{ballroom_rows}Overlapping pieces: 2, 4, 6, 7, 8\n" }
+    strict = read_file_bytes("room.svg")
+
+    tucked = CommandResult { stdout: "{ballroom_rows}Overlapping pieces: 6, 8\n" }
+    expect run_command("draw room.plan --allow 74 -o room.svg") == tucked
+    expect read_file_bytes("room.svg") != strict
+    expect run_command("draw room.plan -o room.plan")
+      == refusal("room.plan: it isn't a drawing from this command, so it won't be replaced")
+
+    expect run_command("explode room.plan 2 -o parts.plan") == counted
+    expect run_command("draw parts.plan --allow 74 -o parts.svg") == tucked
+    expect read_file_bytes("parts.svg") == read_file_bytes("room.svg")
+    expect run_command("draw room.plan --allow 75 -o room.svg").stdout == ballroom_rows
+  })
+}
+
+test "a plan with too many pieces, or one too far out, isn't drawn" with scenarios {
+  var arena = "furniture s0 450x450 'Gold chair'\nplace s4\nplace s0 at -1000,0\n"
+  for level, (x, y) in [(500, 0), (5000, 0), (0, 1000), (0, 10000)] {
+    parts = List.filled_by(10, i => "place s{level} at {i * x},{i * y}\n")
+    arena.add("symbol s{level + 1}\n{parts.join("")}end\n")
+  }
+
+  with_hall(() => {
+    write_file("arena.txt", arena)
+    write_file("far.txt", "furniture ring round 3\nplace ring at 0,-999999")
+    expect run_command("build arena.txt -o arena").stdout
+      == " Count  Furniture   Size\n10,001  Gold chair  450 x 450 mm\n"
+    expect run_command("build far.txt -o far").exit_code == 0
+    expect run_command("draw hall -o old.svg").exit_code == 0
+
+    out = each("old.svg", "new.svg")
+    before = read_file_bytes(out)
+    expect run_command("draw arena -o {out}")
+      == refusal("arena: it has more than 10000 pieces, which is too many to draw")
+    expect run_command("draw far -o {out}") == refusal(
+      "far: a piece reaches more than 1000000 mm from 0,0 along x or y, which is too far to draw"
+    )
+    expect read_file_bytes(out) == before
+  })
+}
+
+test "a drawing replaces only an empty file or a drawing, and no plan replaces it" with scenarios {
+  with_garden(() => {
+    write_file("logo.svg", "<?xml version=\"1.0\" encoding=\"UTF-8\"?>\n<svg></svg>\n")
+    write_file("torn", "VENUEFP1 and no more")
+    write_file("blank", "\n")
+    for out in ["hall", "garden", "hall.txt", "logo.svg", "torn", "blank"] {
+      before = read_file_bytes(out)
+      expect run_command("draw hall -o {out}")
+        == refusal("{out}: it isn't a drawing from this command, so it won't be replaced")
+      expect read_file_bytes(out) == before
+    }
+
+    write_file("empty", "")
+    expect run_command("draw hall -o wanted").exit_code == 0
+    expect run_command("draw garden -o empty").exit_code == 0
+    expect run_command("draw hall -o empty").exit_code == 0
+    expect run_command("build hall.txt -o empty")
+      == refusal("empty: it isn't a floor plan file, so it won't be replaced")
+    expect read_file_bytes("empty") == read_file_bytes("wanted")
+  })
+}
+
+test "the allowance is a whole number from 0 to 1000000, given at most once" with scenarios {
+  with_hall(() => {
+    for value in ["-1", "1000001", "7.5", "75mm", "''", "", "0 --allow 0", "1 --allow 2"] {
+      outcome = run_command("draw hall -o new --allow {value}")
+      expect outcome.exit_code == 2 and outcome.stdout == ""
+    }
+
+    expect run_command("draw hall").exit_code == 2 and read_file_bytes("new") is none
+    expect run_command("draw hall -o new --allow {each(0, 1_000_000)}").exit_code == 0
+  })
+}
+
+test "a list that's lost after the drawing was saved has its own exit code" with scenarios {
+  with_hall(() => {
+    expect run_command("draw hall -o wanted").exit_code == 0
+    process = start_command("draw hall -o new")
+    process.close_output()
+    expect process.wait_for_exit(1m) == 3
+    expect read_file_bytes("new") == read_file_bytes("wanted")
+  })
+}
+
+test "whichever call to the disk fails, the exit code says what became of the drawing"
+    with scenarios {
+  set_time_limit(120s)
+  out = each("old", "new")
+  with_garden(() => {
+    expect run_command("draw garden -o old").exit_code == 0
+    check_failing_disk("draw hall", out)
+  })
+}
+
+test "whatever fails, the saved drawing is the old one or the new one" with scenarios {
+  with_garden(() => {
+    expect run_command("draw garden -o room.svg").exit_code == 0
+    check_all_or_nothing("draw hall -o room.svg")
+  })
+}
+
+test "a drawing doesn't replace a plan that another run has just saved" with scenarios {
+  other = each("build garden.txt -o new", "draw garden -o new", "layers hall --show rain -o hall")
+  with_garden(() => check_concurrent("draw hall -o new", other))
 }
