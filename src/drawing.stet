@@ -1,6 +1,7 @@
 // The drawing: an SVG file that prints on one landscape A4 page.
 import markup
 import ./figures
+import ./labels
 import ./paper { View }
 import ./room { Room }
 
@@ -25,6 +26,7 @@ pub fn encode(room: Room) -> List<u8> {
 
 fn furnished(room: Room) -> Html {
   view = View.fitting(room.pieces, paper.printable)
-  shapes = figures.of(room, view).map(figure => figure.svg())
-  "<g id=\"pieces\">\n{shapes}</g>\n"
+  stacked = figures.of(room, view)
+  shapes = stacked.map(figure => figure.svg())
+  Html.join(["<g id=\"pieces\">\n{shapes}</g>\n", labels.svg(stacked, view.frame)])
 }

@@ -72,6 +72,48 @@ test "larger pieces lie beneath smaller ones" {
     == ["rect 4000", "circle 4000", "rect 450", "rect 9000"]
 }
 
+// Where each piece's number is, in their order.
+fn numbers_in(elements: [Element]) -> List<Area> {
+  numbers =
+    elements.filter(one => one.group == "numbers").sorted_by(one => one.text.to_int() else 0)
+  expect numbers.map(one => one.text) == List.filled_by(numbers.size, at => "{at + 1}")
+  numbers.map(one => one.number_area())
+}
+
+fn are_apart(areas: [Area]) -> Bool {
+  areas.all(area => areas.count(other => other.meets(area)) == 1)
+}
+
+test "a number keeps off a smaller piece that stands on the middle of its own" {
+  under = each("4000x4000", "round 1500")
+  elements = drawn("furniture a {under}\nfurniture b round 900\nplace a\nplace b")
+  [large, small] = shapes_in(elements).map(shape => shape.area()) else panic("two pieces")
+  [first, second] = numbers_in(elements) else panic("two numbers")
+  expect is_within(first, large) and is_within(second, small)
+  distance = (first.center_x() - small.center_x()).hypot(first.center_y() - small.center_y())
+  expect distance > small.width / 2.0 + first.height
+}
+
+test "pieces that are stacked, or nearly, each show their number" {
+  others = each("place a\n".repeat(11), "place a at 10,10", "place a at 200,0 turn 90")
+  numbers = numbers_in(drawn("furniture a 450x450\nplace a at 20000,0\nplace a\n{others}"))
+  expect numbers.size == 2 + others.count("place") and are_apart(numbers)
+}
+
+test "a piece that's too small for its number has it alongside, if it stands alone" {
+  elements = drawn("furniture a 50x50\nplace a at 0,30000\nplace a at 50000,0")
+  numbers = numbers_in(elements)
+  for at, shape in shapes_in(elements) {
+    expect numbers[at].height > 1.4 and is_within(numbers[at], paper.printable)
+    expect not numbers[at].meets(shape.area()) and numbers[at].inset(-1.0).meets(shape.area())
+  }
+
+  // Beside a row of them, it wouldn't be clear whose number it is.
+  row = List.filled_by(30, at => "place a at {50 * at},0\n").join("")
+  crowded = drawn("furniture a 50x50\n{row}place a at 90000,-9000")
+  expect is_within(numbers_in(crowded)[15], shapes_in(crowded)[15].area())
+}
+
 type Little = Int where 0 <= it <= 4
 
 test "each of the model's pieces is drawn once, to scale with y up, and red just if it overlaps" (
@@ -103,5 +145,15 @@ test "each of the model's pieces is drawn once, to scale with y up, and red just
     })
 
     _ = shapes.remove(found else panic("{one} isn't drawn"))
+  }
+
+  // Each number is on the piece that the list gives it to.
+  numbers = numbers_in(elements)
+  expect numbers.size == wanted.size
+  for at, placed in Room(floor, allowance).pieces {
+    (width, height) = placed.span()
+    x = all.left + (F64(placed.pose.x) - left) * scale
+    y = all.top + (top - F64(placed.pose.y)) * scale
+    expect is_within(numbers[at], paper.centered(x, y, F64(width) * scale, F64(height) * scale))
   }
 }

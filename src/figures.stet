@@ -48,6 +48,36 @@ fn Figure.mark(self, facing: Facing) -> Area {
   }
 }
 
+// The part of its area that's inside its outline and its marks.
+pub fn Figure.interior(self) -> Area {
+  var left = @area.left, top = @area.top, right = @area.right(), bottom = @area.bottom()
+  for facing in @facings {
+    mark = @mark(facing)
+    match facing {
+      :up => top = mark.bottom()
+      :left => left = mark.right()
+      :down => bottom = mark.top
+      :right => right = mark.left
+    }
+  }
+
+  Area { left, top, width: right - left, height: bottom - top }.inset(@line_width())
+}
+
+pub fn Figure.meets(self, area: Area) -> Bool {
+  if not @area.meets(area) { return false }
+  across = max((area.center_x() - @area.center_x()).abs() - area.width / 2.0, 0.0)
+  down = max((area.center_y() - @area.center_y()).abs() - area.height / 2.0, 0.0)
+  not @is_round or across.hypot(down) < @area.width / 2.0
+}
+
+pub fn Figure.holds(self, area: Area) -> Bool {
+  if not @area.holds(area) { return false }
+  across = (area.center_x() - @area.center_x()).abs() + area.width / 2.0
+  down = (area.center_y() - @area.center_y()).abs() + area.height / 2.0
+  not @is_round or across.hypot(down) <= @area.width / 2.0
+}
+
 pub fn Figure.svg(self) -> Html {
   // In black and white, an overlapping piece is the only thing that's shaded.
   (fill, stroke) = if @is_overlapping { ("#ff6060", "#c00000") } else { ("#fff", "#000") }

@@ -19,6 +19,20 @@ pub fn Area.inset(self, margin: F64) -> Area {
   centered(@center_x(), @center_y(), @width - 2.0 * margin, @height - 2.0 * margin)
 }
 
+pub fn Area.meets(self, other: Area) -> Bool {
+  @left < other.right()
+    and other.left < @right()
+    and @top < other.bottom()
+    and other.top < @bottom()
+}
+
+pub fn Area.holds(self, other: Area) -> Bool {
+  @left <= other.left
+    and other.right() <= @right()
+    and @top <= other.top
+    and other.bottom() <= @bottom()
+}
+
 // A length as SVG has it. It takes this many places to show 1 mm of the largest room.
 pub fn mm(length: F64) -> Text { length.to_fixed(6).without_trailing_zeros() }
 

@@ -57,6 +57,20 @@ pub fn Element.area(self) -> Area {
   paper.centered((x1 + x2) / 2.0, (y1 + y2) / 2.0, width, height)
 }
 
+// The most that a piece's number covers, in a font with wide digits.
+pub fn Element.number_area(self) -> Area {
+  [x, y, narrowing, stretch] = @attributes["transform"]
+      .replace("translate(", "")
+      .replace("scale(", "")
+      .replace(")", "")
+      .words()
+      .map(word => word.to_float() else panic("it's only shifted and scaled"))
+    else panic("it's shifted once and scaled once")
+  expect narrowing > 0.0 and stretch == 1.0
+  size = @number("font-size")
+  paper.centered(x, y - 0.365 * size, F64(@text.size) * 0.636 * size * narrowing, 0.73 * size)
+}
+
 pub fn Element.is_shape(self) -> Bool { @tag == "rect" or @tag == "circle" }
 
 // Whether it has any color but a gray.
@@ -68,10 +82,4 @@ pub fn Element.is_red(self) -> Bool {
 // A thousandth of a millimeter is far more than a drawing's numbers are rounded by.
 pub fn is_near(a: F64, b: F64) -> Bool { (a - b).abs() < 0.001 }
 
-pub fn is_within(inner: Area, outer: Area) -> Bool {
-  roomy = outer.inset(-0.001)
-  roomy.left <= inner.left
-    and inner.right() <= roomy.right()
-    and roomy.top <= inner.top
-    and inner.bottom() <= roomy.bottom()
-}
+pub fn is_within(inner: Area, outer: Area) -> Bool { outer.inset(-0.001).holds(inner) }
