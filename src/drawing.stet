@@ -1,6 +1,7 @@
 // The drawing: an SVG file that prints on one landscape A4 page.
 import markup
 import ./figures
+import ./grid
 import ./labels
 import ./paper { View }
 import ./room { Room }
@@ -25,8 +26,8 @@ pub fn encode(room: Room) -> List<u8> {
 }
 
 fn furnished(room: Room) -> Html {
-  view = View.fitting(room.pieces, paper.printable)
+  view = View.fitting(room.pieces, grid.frame_in(paper.printable))
   stacked = figures.of(room, view)
   shapes = stacked.map(figure => figure.svg())
-  Html.join(["<g id=\"pieces\">\n{shapes}</g>\n", labels.svg(stacked, view.frame)])
+  Html.join([grid.svg(view), "<g id=\"pieces\">\n{shapes}</g>\n", labels.svg(stacked, view.frame)])
 }

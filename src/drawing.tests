@@ -114,6 +114,37 @@ test "a piece that's too small for its number has it alongside, if it stands alo
   expect is_within(numbers_in(crowded)[15], shapes_in(crowded)[15].area())
 }
 
+test "the grid's labels tell where a piece stands, at a spacing that suits the room" {
+  size = each(1, 451, 7000, 19_000, 30_000, 400_000)
+  (x, y) = each((0, 0), (-799_123, 799_999), (799_999, -799_123))
+  elements = drawn("furniture a {size}x{size}\nplace a at {x},{y}")
+  piece = shapes_in(elements)[0].area()
+  scale = piece.width / F64(size)
+  marks = elements.filter(one => one.group == "grid")
+  var columns = List<F64>(), rows = List<F64>()
+  for at, label in marks {
+    if label.tag != "text" { continue }
+    meters = label.text.strip_suffix(" m")?.to_float() else panic("it's in meters")
+    line = marks[at - 1].area()
+    half = F64(label.text.size) * 0.3 * label.number("font-size")
+    if line.height > line.width {
+      expect (line.center_x() - piece.center_x() - (meters * 1000.0 - F64(x)) * scale).abs() < 0.01
+      expect is_near(label.number("x"), line.center_x()) and label.number("y") > line.bottom()
+      expect label.number("x") + half <= paper.printable.right()
+      if columns.last() is some(previous) { expect line.center_x() - previous > 2.0 * half }
+      columns.push(line.center_x())
+    } else {
+      expect (piece.center_y() - line.center_y() - (meters * 1000.0 - F64(y)) * scale).abs() < 0.01
+      expect (label.number("y") - line.center_y()).abs() < 1.0 and label.number("x") < line.left
+      expect label.number("x") - 2.0 * half >= paper.printable.left - 0.001
+      rows.push(line.center_y())
+    }
+  }
+
+  expect 5 <= columns.size <= 35 and 4 <= rows.size <= 25
+  expect is_near(columns[1] - columns[0], rows[0] - rows[1])
+}
+
 type Little = Int where 0 <= it <= 4
 
 test "each of the model's pieces is drawn once, to scale with y up, and red just if it overlaps" (
