@@ -2,6 +2,7 @@
 import markup
 import ./figures
 import ./grid
+import ./key { Key }
 import ./labels
 import ./paper { View }
 import ./room { Room }
@@ -21,13 +22,24 @@ const opening = """
   """
 
 pub fn encode(room: Room) -> List<u8> {
-  contents: Html = if room.pieces.is_empty() { "" } else { furnished(room) }
-  concat([signature, opening, contents.xml(), "</svg>\n"])
+  concat([signature, opening, contents(room).xml(), "</svg>\n"])
 }
 
-fn furnished(room: Room) -> Html {
-  view = View.fitting(room.pieces, grid.frame_in(paper.printable))
+fn contents(room: Room) -> Html {
+  legend = Key(room)
+  layouts = legend.layouts()
+  if room.pieces.is_empty() { return legend.svg(layouts[0]) }
+
+  // The key goes wherever it lets the room be larger.
+  views = layouts.map(layout => View.fitting(room.pieces, grid.frame_in(layout.rest)))
+  best = views.find_max_by(view => view.scale) else panic("the key has a layout")
+  view = views[best]
   stacked = figures.of(room, view)
   shapes = stacked.map(figure => figure.svg())
-  Html.join([grid.svg(view), "<g id=\"pieces\">\n{shapes}</g>\n", labels.svg(stacked, view.frame)])
+  Html.join([
+    grid.svg(view),
+    "<g id=\"pieces\">\n{shapes}</g>\n",
+    labels.svg(stacked, view.frame),
+    legend.svg(layouts[best]),
+  ])
 }

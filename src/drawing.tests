@@ -1,6 +1,8 @@
+import shlex
 import ./model
 import ./overlap
 import ./paper { Area }
+import ./plan { Name }
 import ./source
 import ./svg { Element, is_near, is_within }
 
@@ -143,6 +145,68 @@ test "the grid's labels tell where a piece stands, at a spacing that suits the r
 
   expect 5 <= columns.size <= 35 and 4 <= rows.size <= 25
   expect is_near(columns[1] - columns[0], rows[0] - rows[1])
+}
+
+// Leaves out the headings.
+fn key_texts(elements: [Element]) -> List<Text> {
+  elements
+    .filter(one => one.group == "key" and one.attributes["font-weight"] == "normal")
+    .map(one => one.text)
+}
+
+test "the key has the count's rows as typed, with their numbers, and the hidden layers" {
+  elements = drawn("""
+    layer '<rain>' hidden
+    layer band hidden
+    furniture cake round 901 'Cake & <gifts>'
+    furniture chair 450x450 ' "Gold"  &amp; café'
+    place cake
+    place chair at 2000,0
+    place chair at 3000,0
+    place chair at 3000,10
+    """)
+  expect key_texts(elements).join("|")
+    == "1-3|3| \"Gold\"  &amp; café|450 x 450 mm|4|1|Cake & <gifts>|901 mm round"
+      + "|Hidden layers, not counted: <rain>, band"
+      + "|A rectangle faces its thick edge.|Shaded pieces overlap."
+  expect elements
+      .filter(one => one.attributes.get("font-weight") == "bold")
+      .map(one => one.text)[..4]
+    == ["Pieces", "Count", "Furniture", "Size"]
+  expect elements.all(one => one.group != "key" or one.attributes["xml:space"] == "preserve")
+}
+
+test "with no pieces, the drawing says that no furniture is needed" {
+  expect key_texts(drawn("")) == ["No furniture is needed."]
+  expect key_texts(drawn("layer rain hidden\nfurniture a 1x1\nplace a on rain"))
+    == ["No furniture is needed.", "Hidden layers, not counted: rain"]
+}
+
+test "any description that can be typed is kept whole" (description: Name, times: Little) {
+  long = description.repeat(1 + 9 * times)
+  shown = key_texts(drawn("furniture a 1x1 {shlex.quote(long)}\nplace a"))[2]
+
+  // XML has no way to write these two.
+  expect shown == long.replace("\u{fffe}", "\u{fffd}").replace("\u{ffff}", "\u{fffd}")
+}
+
+test "the key is on the page, and clear of itself and the room, however much it has to say" {
+  rows = each(1, 9, 120)
+  words = each("a", "W".repeat(300), "Long words ".repeat(12))
+  (x, y) = each((8000, 0), (0, 8000))
+  var text = ""
+  for row in 0..rows {
+    text.add("layer 'layer {row}' hidden\nfurniture f{row} 4000x4000 '{words}{row}'\n")
+    text.add("place f{row} at {x * row},{y * row}\n")
+  }
+
+  elements = drawn(text)
+  lines = elements.filter(one => one.group == "key").flat_map(one => one.line_areas())
+  floor = bounds(elements.filter(one => one.group == "grid" and one.tag == "line"))
+  expect is_within(bounds(shapes_in(elements)), floor.inset(-0.001))
+  expect lines.all(line => is_within(line, paper.printable) and not line.meets(floor))
+  expect are_apart(lines) and floor.width * floor.height > 297.0 * 210.0 * 0.4
+  expect key_texts(elements).count(cell => cell.starts_with(words)) == rows
 }
 
 type Little = Int where 0 <= it <= 4

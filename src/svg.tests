@@ -2,7 +2,7 @@
 import ./paper { Area }
 
 // `group` is the id of the group that it's in.
-pub data Element { group: Text, tag: Text, attributes: Map<Text, Text>, text: Text }
+pub data Element { group: Text, tag: Text, attributes: Map<Text, Text>, text: Text, inner: Text }
 
 pub fn elements(file: [u8]) -> List<Element> {
   var found = List<Element>(), group = ""
@@ -19,7 +19,8 @@ pub fn elements(file: [u8]) -> List<Element> {
     if tag == "g" {
       group = attributes["id"]
     } else {
-      found.push(Element { group, tag, attributes, text: plain_text(rest else "") })
+      inner = rest else ""
+      found.push(Element { group, tag, attributes, text: plain_text(inner), inner })
     }
   }
 
@@ -69,6 +70,17 @@ pub fn Element.number_area(self) -> Area {
   expect narrowing > 0.0 and stretch == 1.0
   size = @number("font-size")
   paper.centered(x, y - 0.365 * size, F64(@text.size) * 0.636 * size * narrowing, 0.73 * size)
+}
+
+// What each line of some text in the key covers, if it's ASCII.
+pub fn Element.line_areas(self) -> List<Area> {
+  size = @number("font-size")
+  elements(@inner.replace("</tspan>", "\n")).map(span => Area {
+    left: span.number("x"),
+    top: span.number("y") - 0.8 * size,
+    width: F64(span.text.size) * 0.61 * size,
+    height: size,
+  })
 }
 
 pub fn Element.is_shape(self) -> Bool { @tag == "rect" or @tag == "circle" }
