@@ -6,14 +6,15 @@ import ./paper { Area, mm }
 // Digits are narrowed, so that three of them can be taller on a chair.
 const narrowing = 0.8
 
-// These are multiples of the font's size. They allow for a font with wide digits.
+// These are multiples of the font's size. They fit both of the fonts that we ask for, and most
+// others have narrower digits.
 const digit_width = 0.64 * narrowing
 const digit_height = 0.73
 const line_height = 0.9
 const space_width = 0.4
 
 // Sizes of the font.
-const largest_size = 4.0
+const largest_size = 3.5
 const readable_size = 2.0
 const unreadable_size = 1.2
 
@@ -50,7 +51,7 @@ pub fn svg(stacked: [Figure], frame: Area) -> Html {
     lines.push(block.svg(area))
   }
 
-  "<g id=\"numbers\" font-family=\"Helvetica, Arial, sans-serif\" text-anchor=\"middle\">\n{lines}</g>\n"
+  "<g id=\"numbers\" font-family=\"Verdana, 'DejaVu Sans', sans-serif\">\n{lines}</g>\n"
 }
 
 // How far a number may move from its figure's center toward an edge.
@@ -115,7 +116,8 @@ fn Block.svg(self, area: Area) -> Html {
   size = area.height / @height()
   var lines = List<Html>()
   for at, number in @numbers {
-    x = area.left + ((F64(at % @columns) + 0.5) * @column_width() - space_width / 2.0) * size
+    // This is where it starts, since some viewers can't center text that's narrowed.
+    x = area.left + F64(at % @columns) * @column_width() * size
     y = area.top + ((F64(at / @columns) + 0.5) * line_height + digit_height / 2.0) * size
     lines.push("""
       <text transform="translate({mm(x)} {mm(y)}) scale({mm(narrowing)} 1)" font-size="{mm(size)}">{number}</text>

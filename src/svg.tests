@@ -69,7 +69,12 @@ pub fn Element.number_area(self) -> Area {
     else panic("it's shifted once and scaled once")
   expect narrowing > 0.0 and stretch == 1.0
   size = @number("font-size")
-  paper.centered(x, y - 0.365 * size, F64(@text.size) * 0.636 * size * narrowing, 0.73 * size)
+  Area {
+    left: x,
+    top: y - 0.73 * size,
+    width: F64(@text.size) * 0.636 * size * narrowing,
+    height: 0.73 * size,
+  }
 }
 
 // What each line of some text in the key covers, if it's ASCII.
