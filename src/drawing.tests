@@ -66,6 +66,12 @@ test "a rectangle marks the edge that it faces, even beneath its twin" {
   expect edges == [turns, (turns + 1) % 4].sorted()
 }
 
+test "a thin screen or a small stand can still be seen" {
+  shapes =
+    shapes_in(drawn("furniture a 6000x20\nfurniture b round 50\nplace a\nplace b at 0,30000"))
+  expect shapes.map(shape => shape.number("stroke-width")) == [0.2, 0.08]
+}
+
 test "larger pieces lie beneath smaller ones" {
   text = "furniture a 450x450\nfurniture b round 4000\nfurniture c 4000x4000\nfurniture d 9000x10\n"
   shapes = shapes_in(drawn("{text}place a\nplace b\nplace c\nplace d"))

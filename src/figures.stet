@@ -34,12 +34,14 @@ fn stacking(placed: PlacedPiece) -> (F64, (Int, Int), Int, Int) {
   (-size, (along_x, along_y), -placed.pose.y, placed.pose.x)
 }
 
-// Lines get thinner on a small figure, so that they don't fill it.
-fn Figure.line_width(self) -> F64 { min(0.2, min(@area.width, @area.height) / 25.0) }
+// Lines get thinner on a small figure, so that they don't fill it, but never too thin to print.
+fn Figure.line_width(self) -> F64 { (max(@area.width, @area.height) / 25.0).clamp(0.08, 0.2) }
+
+fn Figure.shorter_side(self) -> F64 { min(@area.width, @area.height) }
 
 // The strip along the inside of an edge that marks it.
 fn Figure.mark(self, facing: Facing) -> Area {
-  thickness = min(1.0, min(@area.width, @area.height) / 8.0)
+  thickness = min(1.0, @shorter_side() / 8.0)
   match facing {
     :up => Area { ..@area, height: thickness }
     :left => Area { ..@area, width: thickness }
@@ -61,7 +63,8 @@ pub fn Figure.interior(self) -> Area {
     }
   }
 
-  Area { left, top, width: right - left, height: bottom - top }.inset(@line_width())
+  margin = min(@line_width(), @shorter_side() / 8.0)
+  Area { left, top, width: right - left, height: bottom - top }.inset(margin)
 }
 
 pub fn Figure.meets(self, area: Area) -> Bool {
