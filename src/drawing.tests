@@ -215,6 +215,15 @@ test "the key is on the page, and clear of itself and the room, however much it 
   expect key_texts(elements).count(cell => cell.starts_with(words)) == rows
 }
 
+const wedding: Str = embed "../examples/wedding.txt"
+
+test "every number of a wedding of 200 guests is in at least 7-point type, and apart from the rest" {
+  elements = drawn(wedding)
+  expect key_texts(elements).join("|").contains("|4-203|200|Gold chair|")
+  expect elements.all(one => one.group != "numbers" or one.number("font-size") >= 7.0 * 25.4 / 72.0)
+  expect are_apart(numbers_in(elements)) and not elements.any(one => one.is_red())
+}
+
 type Little = Int where 0 <= it <= 4
 
 test "each of the model's pieces is drawn once, to scale with y up, and red just if it overlaps" (

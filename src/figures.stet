@@ -5,6 +5,23 @@ import ./paper { Area, View, mm }
 import ./pieces { Facing, PlacedPiece }
 import ./room { Room }
 
+// A rectangle, or the circle that fills it.
+pub data Outline { area: Area, is_round: Bool }
+
+pub fn Outline.meets(self, area: Area) -> Bool {
+  if not @area.meets(area) { return false }
+  across = max((area.center_x() - @area.center_x()).abs() - area.width / 2.0, 0.0)
+  down = max((area.center_y() - @area.center_y()).abs() - area.height / 2.0, 0.0)
+  not @is_round or 4.0 * (across * across + down * down) < @area.width * @area.width
+}
+
+pub fn Outline.holds(self, area: Area) -> Bool {
+  if not @area.holds(area) { return false }
+  across = (area.center_x() - @area.center_x()).abs() + area.width / 2.0
+  down = (area.center_y() - @area.center_y()).abs() + area.height / 2.0
+  not @is_round or 4.0 * (across * across + down * down) <= @area.width * @area.width
+}
+
 // One outline on the page. Pieces that are stacked exactly on each other share a figure, so that
 // none of them hides another's number or the edge that it faces.
 pub data Figure {
@@ -67,19 +84,7 @@ pub fn Figure.interior(self) -> Area {
   Area { left, top, width: right - left, height: bottom - top }.inset(margin)
 }
 
-pub fn Figure.meets(self, area: Area) -> Bool {
-  if not @area.meets(area) { return false }
-  across = max((area.center_x() - @area.center_x()).abs() - area.width / 2.0, 0.0)
-  down = max((area.center_y() - @area.center_y()).abs() - area.height / 2.0, 0.0)
-  not @is_round or across.hypot(down) < @area.width / 2.0
-}
-
-pub fn Figure.holds(self, area: Area) -> Bool {
-  if not @area.holds(area) { return false }
-  across = (area.center_x() - @area.center_x()).abs() + area.width / 2.0
-  down = (area.center_y() - @area.center_y()).abs() + area.height / 2.0
-  not @is_round or across.hypot(down) <= @area.width / 2.0
-}
+pub fn Figure.outline(self) -> Outline { Outline { area: @area, is_round: @is_round } }
 
 pub fn Figure.svg(self) -> Html {
   // In black and white, an overlapping piece is the only thing that's shaded.

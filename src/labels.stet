@@ -1,6 +1,6 @@
 // Writes each figure's numbers where they can be read.
 import markup
-import ./figures { Figure }
+import ./figures { Figure, Outline }
 import ./paper { Area, mm }
 
 // Digits are narrowed, so that three of them can be taller on a chair.
@@ -41,13 +41,17 @@ fn block_for(figure: Figure) -> Block {
 
 // `stacked` has the figures from the bottom up.
 pub fn svg(stacked: [Figure], frame: Area) -> Html {
+  outlines = stacked.map(figure => figure.outline())
   var taken = List<Area>(), lines = List<Html>()
   for at, figure in reverse stacked {
     block = block_for(figure)
     size = min(block.size_in(figure), largest_size)
-    outside = if size < unreadable_size { beside(stacked, at, block, taken, frame) } else { none }
-    area = outside else within(figure, block, size, stacked[at + 1..], taken)
-    taken.push(area)
+    outside = if size < unreadable_size { beside(outlines, at, block, taken, frame) } else { none }
+    free = outside else within(figure, block, size, outlines[at + 1..], taken)
+    if free is some(area) { taken.push(area) }
+
+    // In a heap of pieces there's no free place, and the number goes on top of the others.
+    area = free else spot_on(figure, block, size, _ => true) else panic("it fits at the center")
     lines.push(block.svg(area))
   }
 
@@ -59,7 +63,7 @@ const shifts = [0.0, -0.5, 0.5, -0.9, 0.9]
 
 // A place on the figure, near its center. It keeps off the figures above if it can still be read
 // there, and otherwise at least off their numbers.
-fn within(figure: Figure, block: Block, size: F64, above: [Figure], taken: [Area]) -> Area {
+fn within(figure: Figure, block: Block, size: F64, above: [Outline], taken: [Area]) -> Area? {
   covers = above.filter(other => other.area.meets(figure.area))
   numbers = taken.filter(area => area.meets(figure.area))
   sizes = [size, 0.75 * size, 0.5 * size, 0.35 * size]
@@ -76,7 +80,7 @@ fn within(figure: Figure, block: Block, size: F64, above: [Figure], taken: [Area
     if spot is some(area) { return area }
   }
 
-  spot_on(figure, block, size, _ => true) else panic("it fits at the center")
+  none
 }
 
 fn spot_on(figure: Figure, block: Block, size: F64, is_free: fn(Area) -> Bool) -> Area? {
@@ -87,7 +91,7 @@ fn spot_on(figure: Figure, block: Block, size: F64, is_free: fn(Area) -> Bool) -
       x = space.center_x() + across * (space.width - width) / 2.0
       y = space.center_y() + down * (space.height - height) / 2.0
       area = paper.centered(x, y, width, height)
-      if figure.holds(area) and is_free(area) { return area }
+      if figure.outline().holds(area) and is_free(area) { return area }
     }
   }
 
@@ -95,7 +99,7 @@ fn spot_on(figure: Figure, block: Block, size: F64, is_free: fn(Area) -> Bool) -
 }
 
 // A place next to a figure that's too small for its number, where no other figure is as close.
-fn beside(stacked: [Figure], at: Size, block: Block, taken: [Area], frame: Area) -> Area? {
+fn beside(stacked: [Outline], at: Size, block: Block, taken: [Area], frame: Area) -> Area? {
   gap = 0.3
   own = stacked[at].area
   (width, height) = (block.width() * readable_size, block.height() * readable_size)

@@ -42,6 +42,15 @@ code=0
 grep -q 'the text is empty' notes
 cmp wedding.plan again.plan
 
+# The wedding is drawn the same, with no overlaps, once a wing of it is broken up.
+"$PROGRAM" build "$examples/wedding.txt" -o party.plan > /dev/null
+"$PROGRAM" draw party.plan -o party.svg > list
+[ "$(grep -c 'Gold chair' list)" = 200 ]
+[ "$(tail -n 1 list)" = 'Hidden layers, not counted: rain' ]
+"$PROGRAM" explode party.plan 2 -o parts.plan > /dev/null
+"$PROGRAM" draw parts.plan -o parts.svg | diff list -
+cmp party.svg parts.svg
+
 # Imports into one plan at the same time are all kept.
 for _ in 1 2 3 4 5 6 7 8; do
   "$PROGRAM" import hall.plan garden.plan --symbol cake -o hall.plan > /dev/null 2>&1 &
