@@ -68,7 +68,13 @@ pub fn WidePose.narrowed(self) -> Pose? {
   Pose { x: try Int.of(@x), y: try Int.of(@y), turns: @turns, is_mirrored: @is_mirrored }
 }
 
+pub spec fn WidePose.frame(self) -> Frame {
+  Frame { x: @x, y: @y, turns: @turns, is_mirrored: @is_mirrored }
+}
+
 pub fn WidePose.around(self, inner: WidePose) -> WidePose {
+  claim result.frame() == @frame().around(inner.frame())
+
   across = if @is_mirrored { -inner.x } else { inner.x }
   up = inner.y
   (dx, dy) = match @turns {

@@ -18,6 +18,15 @@ pub spec fn search_for(floor: Plan, piece: Piece) -> Search {
   Search { piece, layers: SpecMap.of(floor.layers), spot: none }
 }
 
+pub spec fn Search.has_settings_of(self, floor: Plan) -> Bool {
+  @layers == SpecMap.of(floor.layers)
+}
+
+// Whether this piece, standing at this frame, is one that the search asks about.
+pub spec fn Search.finds(self, piece: Piece, frame: Frame) -> Bool {
+  piece == @piece and (@spot is none or @spot == frame)
+}
+
 pub spec fn found_on_floor(floor: Plan, search: Search) -> Int {
   found_among(floor.symbols, floor.placements, origin(), search)
 }
