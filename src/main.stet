@@ -165,6 +165,10 @@ fn run(command: Command) {
 }
 
 fn draw(input: Input, options: Draw, existing: [u8]?) -> Product {
+  // A drawing never takes the place of a plan, even a damaged one, and can itself be replaced.
+  claim if existing is some(file) and plan_file.has_signature(file) { fails }
+  claim if succeeds { drawing.has_signature(result.file) }
+
   if existing is some(file) and not file.is_empty() and not drawing.has_signature(file) {
     fail failure_in(options.out, "it isn't a drawing from this command, so it won't be replaced")
   }

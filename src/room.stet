@@ -1,4 +1,6 @@
 // All that the list and the drawing show of a plan. Neither sees how its pieces are nested.
+import ./drawing
+import ./explode
 import ./overlap { Allowance }
 import ./pieces { PlacedPiece }
 import ./plan { Plan }
@@ -11,6 +13,17 @@ pub type Room {
 }
 
 pub fn Room.new(floor: Plan, allowance: Allowance) -> Room {
+  claim if succeeds {
+    pieces.are_all_of(floor, result.pieces) and pieces.are_in_order(result.pieces)
+  }
+
+  claim if succeeds {
+    result.is_overlapping.size == result.pieces.size
+      and every at, is_reported in result.is_overlapping {
+        is_reported == overlap.overlaps_any(result.pieces, at, allowance)
+      }
+  }
+
   placed = pieces.numbered(floor)
   Room {
     is_overlapping: overlap.find(placed, allowance),
@@ -34,4 +47,22 @@ pub fn Room.list(self) -> Text {
   var list = sheet.laid_out(rows, [:right, :right, :right], @hidden_line)
   if not overlapping.is_empty() { list.add("Overlapping pieces: {overlapping.join(", ")}\n") }
   list
+}
+
+// Breaking up a placement changes neither the list nor the drawing.
+pub proof fn outlasts_breaking_up(floor: Plan, number: Int, allowance: Allowance) {
+  claim if explode.explode(floor, number) returns exploded
+      and Room(floor, allowance) returns before
+      and Room(exploded, allowance) returns after {
+    after.list() == before.list() and drawing.encode(after) == drawing.encode(before)
+  }
+
+  if explode.explode(floor, number) returns exploded
+      and Room(floor, allowance) returns before
+      and Room(exploded, allowance) returns after {
+    pieces.nesting_is_ignored(floor, exploded, before.pieces, after.pieces)
+    prove after.is_overlapping == before.is_overlapping
+    prove after.hidden_line == before.hidden_line
+    prove identical(after, before)
+  }
 }
