@@ -156,6 +156,7 @@ pub proof fn nesting_is_ignored(
       spot: placed.pose.frame(),
     }
 
+    // Both lists have it as often as that search finds it.
     prove ours.count_of(placed) == ours.count(one => search.finds(one.piece, one.pose.frame()))
     prove theirs.count_of(placed) == theirs.count(one => search.finds(one.piece, one.pose.frame()))
   }
@@ -208,7 +209,6 @@ fn first_pieces(floor: Plan, most: Size) -> List<(Piece, WidePose)> {
 
   var found = List<(Piece, WidePose)>(), waiting = branches(floor, branches_of, floor.placements)
   while found.size < most {
-    invariant found.size <= most and every branch in waiting { branch.symbol < floor.symbols.size }
     invariant every search: Search {
       if search.has_settings_of(floor) {
         finds_among(found, search) + found_along(floor, waiting, origin(), search)

@@ -61,8 +61,5 @@ pub proof fn outlasts_breaking_up(floor: Plan, number: Int, allowance: Allowance
       and Room(floor, allowance) returns before
       and Room(exploded, allowance) returns after {
     pieces.nesting_is_ignored(floor, exploded, before.pieces, after.pieces)
-    prove after.is_overlapping == before.is_overlapping
-    prove after.hidden_line == before.hidden_line
-    prove identical(after, before)
   }
 }

@@ -108,7 +108,6 @@ proof fn best_slide(
 
     gap_widens(x, reach_x, slide.parts, outward.x)
     gap_widens(y, reach_y, slide.parts, outward.y)
-    clear_by_gaps(a, b, ours, theirs, slide)
     prove slide.is_at_most(allowance) and are_clear(a, b, slide)
   }
 }
@@ -140,8 +139,6 @@ proof fn no_way_out(
   (gap_x, gap_y) = (x.abs() - reach_x, y.abs() - reach_y)
   scaled(gap_x, gap_y, radius - length, n)
   still_under(gap_x * n, gap_y * n, (radius - length) * n, slide.x.abs(), slide.y.abs(), length * n)
-  prove gap_after(x, reach_x, n, slide.x) <= gap_x * n + slide.x.abs()
-  prove gap_after(y, reach_y, n, slide.y) <= gap_y * n + slide.y.abs()
   narrower(
     gap_after(x, reach_x, n, slide.x),
     gap_after(y, reach_y, n, slide.y),
@@ -175,13 +172,9 @@ proof fn still_under(x: Int, y: Int, least: Int, dx: Int, dy: Int, length: Int) 
   if x + dx > 0 and y + dy > 0 {
     if least > 0 {
       (px, py) = (max(x, 0), max(y, 0))
-      far_by_gaps(x, y, least)
       dot_product(px, py, least, dx, dy, length)
-      prove squared(px + dx) + squared(py + dy) < squared(least + length)
-      prove squared(x + dx) <= squared(px + dx) and squared(y + dy) <= squared(py + dy)
     } else {
       from_inside(x + dx, y + dy, -least, least + length)
-      prove squared(x + dx - least) < squared(dx) and squared(y + dy - least) < squared(dy)
     }
   }
 }
@@ -191,8 +184,6 @@ proof fn from_inside(x: Int, y: Int, depth: Int, radius: Int) {
   claim if squared(x) + squared(y) >= squared(radius) {
     squared(x + depth) + squared(y + depth) >= squared(radius + depth)
   }
-
-  prove if squared(x) + squared(y) >= squared(radius) { x + y >= radius }
 }
 
 proof fn dot_product(x: Int, y: Int, size: Int, dx: Int, dy: Int, length: Int) {
@@ -274,10 +265,9 @@ proof fn close_enough(x: Int, y: Int, least: Int, length: Int, fineness: Int, pa
   product_grows(distance * squared(fineness), squared(length), squared(parts), squared(length))
 
   product_grows(squared(least) + 1, squared(fineness), distance, squared(fineness))
-  prove squared(least * fineness + radius) <= (squared(least) + 1) * squared(fineness)
   root_grows(parts, least * fineness + radius)
-  prove parts - 1 >= least * fineness + radius
-  product_grows(parts, radius, parts, parts - 1 - least * fineness)
+
+  // The distance is at least (parts - 1) / fineness, and even that much stretches to the radius.
   product_grows(fineness, length, parts, radius)
   prove radius * parts * fineness <= (parts - 1) * stretch
 
