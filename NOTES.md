@@ -74,3 +74,8 @@ There are none.
   way to the nearest edge.
 - The list's numbers and positions have no thousands separators.
 - In the drawing, "larger" goes by area.
+- A piece's number is on the piece, and moves off its center to avoid a smaller piece or another
+  number. A piece that's too small for a readable number has it alongside, if there's space. Pieces
+  with the same outline share it, with their numbers in rows. Only in a heap do numbers cover each other.
+- The key gives a row's numbers as a range, such as 4-203. A long description is wrapped and never cut.
+  U+FFFE and U+FFFF, which SVG can't hold, are drawn as U+FFFD.
