@@ -1,7 +1,10 @@
 # Notes
 
 ## Open questions about the spec
-There are none.
+- Should `swap` do anything when NEW contains OLD, as when each `chair` is to become a `pair` of
+  chairs? The ticket swaps OLD wherever it's placed, which would make NEW contain itself, against rule
+  5. So that swap is refused with exit code 1, even if NEW is never placed or OLD is hidden in it. The
+  other choice is to leave the placements inside NEW alone, but then some of OLD would stay in the count.
 
 ## Rules that must always hold
 1. The crew's count is exactly the furniture that stands on the floor: nothing hidden, nothing that's
@@ -23,6 +26,9 @@ There are none.
 13. A piece is reported as overlapping just when it overlaps another.
 14. Breaking up a placement changes neither the list nor the drawing.
 15. `draw` replaces nothing but an empty file or one of its own drawings, so never a plan.
+16. A swap changes only which symbol is placed. Each placement keeps its number, position, mirror, turn
+    and layers.
+17. Furniture that doesn't come from a placement of OLD stays exactly as it was in a swap, hidden or not.
 
 ## Other rules
 - What a plan "really needs" is the furniture that's placed, at any depth, and not hidden. A placement
@@ -48,6 +54,12 @@ There are none.
   parts take its place in the list, so the numbers of later placements change.
 - A single piece of furniture can't be broken up.
 - A symbol that contains itself is rejected even if it's never placed, or is on a hidden layer.
+- A swap also changes the symbols that are only defined, so a placement of OLD in one of those is
+  something to swap.
+- `show` lists each symbol after those that it's made of, so a swap can change the order of the
+  definitions, just as editing the text and building it would.
+- A swap's names are looked up first, OLD and then NEW, and the first that's missing is reported. So a
+  missing name is refused even if there would be nothing to swap, and a blank one counts as missing.
 - Text can only use a layer that it defines, so that a typo can't put hidden furniture in the count.
 - Lines of text end with LF or CR LF. Any other line break within a line is refused, so that a
   comment can't hide what an editor shows as the next line.
