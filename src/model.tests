@@ -179,6 +179,18 @@ pub fn reached(symbols: [Symbol], placements: [Placement]) -> List<Placement> {
   )
 }
 
+// Whether one symbol has another among its parts, at any depth, hidden or not.
+pub fn contains(symbols: [Symbol], outer: Int, inner: Int) -> Bool {
+  reached(symbols, symbols[outer].body.parts()).any(part => part.symbol == inner)
+}
+
+// Every piece, hidden or not, if what the new symbol holds stood wherever the old one is placed.
+pub fn pieces_after_swap(floor: Plan, old_id: Int, new_id: Int) -> List<Standing> {
+  var symbols = copy floor.symbols
+  symbols[old_id].body = floor.symbols[new_id].body
+  flatten(symbols, floor.placements)
+}
+
 pub fn layers_reached(symbols: [Symbol], placements: [Placement]) -> Set<Name> {
   Set.of(reached(symbols, placements).flat_map(placement => placement.layers))
 }
