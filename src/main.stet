@@ -15,12 +15,14 @@ import ./purge
 import ./room { Room }
 import ./sheet
 import ./source
+import ./swapping
 
 // Builds and merges venue floor plans, and counts their furniture for the setup crew.
 type Command =
   | build(text: cli.File, Output)  // make a plan from its description in text
   | merge(plan: cli.File, other: cli.File, Import)  // add an arrangement from another plan
   | explode(plan: cli.File, number: Int, Output)  // break a placement into its parts
+  | swap(plan: cli.File, old: Text, new: Text, Output)  // place NEW wherever OLD is placed
   | purge(plan: cli.File, Output)  // remove unused symbols and layers
   | layers(plan: cli.File, LayerChanges)  // add, hide or show layers
   | count(plan: cli.File)  // print a plan's furniture count
@@ -143,6 +145,10 @@ fn run(command: Command) {
         Outcome { floor: explode.explode(floor, number) catch e { fail failure_in(file, "{e}") } }
       })
     }
+    :swap(file, old_name, new_name, output) => {
+      input = Input(file)
+      save(output.out, _ => swap_symbol(input, old_name, new_name))
+    }
     :purge(file, output) => {
       input = Input(file)
       save(output.out, _ => {
@@ -208,6 +214,16 @@ fn import_into(base: Input, imported: Input, options: Import) -> Outcome {
   }
 
   Outcome { floor: merged.floor, notes }
+}
+
+fn swap_symbol(input: Input, old_name: Str, new_name: Str) -> Outcome {
+  before = input.plan()
+  after = swapping.swap_symbol(before, old_name, new_name) catch e {
+    fail failure_in(input.file, "{e}")
+  }
+
+  note = if after == before { "nothing to swap" } else { "swapped '{old_name}' for '{new_name}'" }
+  Outcome { floor: after, notes: [note] }
 }
 
 fn change_layers(input: Input, changes: LayerChanges) -> Outcome {

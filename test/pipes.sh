@@ -25,6 +25,7 @@ check() {
 check garden.plan import hall.plan pipe
 check hall.plan import pipe garden.plan
 check hall.plan explode pipe 1
+check hall.plan swap pipe chair top
 check hall.plan purge pipe
 check hall.plan layers pipe --show rain
 check hall.txt build pipe

@@ -40,6 +40,18 @@ echo "removed the symbol 'wide'" | diff - notes
 "$PROGRAM" build both.txt -o again > /dev/null
 "$PROGRAM" count again | diff crew -
 
+# One chain is put at the foot of the other, which is defined before it. It can't go at its own foot.
+"$PROGRAM" swap both s0 "s$size-2" -o deep > swapped 2> notes
+echo "swapped 's0' for 's$size-2'" | diff - notes
+diff - swapped <<END
+  Count  Furniture  Size
+300,003  Chair      400 x 400 mm
+END
+code=0
+"$PROGRAM" swap both s0 "s$size" -o deep 2> notes || code=$?
+[ "$code" = 1 ]
+grep -q 'would make it contain itself' notes
+
 # Empty text is refused once the plan that it would replace has been read.
 code=0
 "$PROGRAM" build /dev/null -o again 2> notes || code=$?
