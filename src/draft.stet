@@ -34,6 +34,13 @@ pub fn Draft.to_plan(take self) -> Plan {
       and result.placements == old @placements
   }
 
+  // Putting the symbols in order changes nothing else.
+  claim if succeeds {
+    (old self).is_rearranged_as(result.symbols, result.placements)
+  }
+
+  claim if succeeds { identical(result.layers, old @layers) }
+
   @check_references(@placements)
   for symbol in @symbols { @check_references(symbol.body.parts()) }
   if not is_in_order(@symbols) { @put_in_order() }
@@ -50,6 +57,39 @@ pub spec fn Draft.keeps_the_rules(self) -> Bool {
     and plan.only_places(@placements, @symbols.size)
     and plan.only_on(@placements, @layers)
     and plan.parts_only_on(@symbols, @layers)
+}
+
+// Whether these are the draft's symbols, in any order, and its placements.
+pub spec fn Draft.is_rearranged_as(self, symbols: [Symbol], placements: [Placement]) -> Bool {
+  symbols.size == @symbols.size
+    and place_alike(@symbols, @placements, symbols, placements)
+    and every symbol in @symbols {
+      any other in symbols { are_alike(@symbols, symbol, symbols, other) }
+    }
+}
+
+pub spec fn are_alike(symbols: [Symbol], symbol: Symbol, others: [Symbol], other: Symbol) -> Bool {
+  other.name == symbol.name and match symbol.body {
+    :furniture(_) => other.body == symbol.body
+    :group(parts) =>
+      other.body is :group(other_parts) and place_alike(symbols, parts, others, other_parts)
+  }
+}
+
+// One by one, they have the same pose and layers, and place symbols of the same name.
+pub spec fn place_alike(
+  symbols: [Symbol],
+  parts: [Placement],
+  others: [Symbol],
+  other_parts: [Placement],
+) -> Bool {
+  other_parts.size == parts.size and every i in 0..parts.size {
+    other_parts[i].pose == parts[i].pose
+      and other_parts[i].layers == parts[i].layers
+      and parts[i].symbol < symbols.size
+      and other_parts[i].symbol < others.size
+      and others[other_parts[i].symbol].name == symbols[parts[i].symbol].name
+  }
 }
 
 fn Draft.check_references(self, placements: [Placement]) {
@@ -83,6 +123,7 @@ fn is_in_order(symbols: [Symbol]) -> Bool {
 fn Draft.put_in_order(edit self) {
   proved require plan.only_on(@placements, @layers), plan.parts_only_on(@symbols, @layers)
   claim plan.only_on(@placements, @layers) and plan.parts_only_on(@symbols, @layers)
+  claim if succeeds { (old self).is_rearranged_as(@symbols, @placements) }
 
   contents = graph.Graph.of(@symbols, (edges, symbol) => {
     for part in symbol.body.parts() { edges.add(part.symbol) }
@@ -94,7 +135,14 @@ fn Draft.put_in_order(edit self) {
   }
 
   var new_ids = List<Size?>.filled(@symbols.size, none)
-  for new_id, id in order { new_ids[id] = new_id }
+  for new_id, id in order {
+    invariant new_ids.size == @symbols.size and every each in 0..new_ids.size {
+      if new_ids[each] is some(at) { at < new_id and Int(order[at]) == each }
+    }
+
+    new_ids[id] = new_id
+  }
+
   @symbols = order.map(id => Symbol { ..@symbols[id], body: @symbols[id].body.renumbered(new_ids) })
   @placements = renumbered(@placements, new_ids)
 }

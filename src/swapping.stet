@@ -1,4 +1,5 @@
 // Places one symbol wherever another was placed.
+import ./copying { places }
 import ./draft { Draft }
 import ./plan { Placement, Plan, Symbol }
 
@@ -15,6 +16,27 @@ pub Refusal is Shown {
 }
 
 pub fn swap_symbol(floor: Plan, old_name: Str, new_name: Str) -> Plan {
+  // Wherever the old symbol was placed, the new one is, and nothing else about a placement changes.
+  claim if succeeds {
+    are_swapped(
+      floor.symbols, floor.placements, old_name, new_name, result.symbols, result.placements,
+    )
+  }
+
+  // Each symbol keeps its name, and the same goes for its parts. No layer's setting changes.
+  claim if succeeds {
+    has_swapped_symbols(floor.symbols, old_name, new_name, result.symbols)
+  }
+
+  claim if succeeds { identical(result.layers, floor.layers) }
+
+  // A missing name is refused. Otherwise, with nothing to swap, the plan is as it was.
+  claim if not (defines(floor, old_name) and defines(floor, new_name)) {
+    fails
+  } else if old_name == new_name or not is_placed(floor, old_name) {
+    succeeds and result == floor
+  }
+
   old_id = id_of(floor, old_name)
   new_id = id_of(floor, new_name)
   symbols = floor.symbols.map(symbol => match symbol.body {
@@ -27,6 +49,58 @@ pub fn swap_symbol(floor: Plan, old_name: Str, new_name: Str) -> Plan {
   Draft { layers: floor.layers, symbols, placements }.to_plan() catch flaw {
     if flaw is not :contains_itself(_) { panic("a swap changes no name or layer") }
     fail Refusal.would_contain_itself(old_name, new_name)
+  }
+}
+
+pub spec fn defines(floor: Plan, name: Str) -> Bool {
+  any symbol in floor.symbols { symbol.name == name }
+}
+
+// Whether it's placed on the floor or in any symbol, hidden or not.
+pub spec fn is_placed(floor: Plan, name: Str) -> Bool {
+  any id in 0..floor.symbols.size {
+    floor.symbols[id].name == name
+      and (places(floor.placements, id)
+        or any symbol in floor.symbols { symbol.body is :group(parts) and places(parts, id) })
+  }
+}
+
+// Symbols go by their names here, since a swap may put them in another order.
+pub spec fn are_swapped(
+  symbols: [Symbol],
+  before: [Placement],
+  old_name: Str,
+  new_name: Str,
+  new_symbols: [Symbol],
+  after: [Placement],
+) -> Bool {
+  after.size == before.size and every i in 0..before.size {
+    after[i].pose == before[i].pose
+      and after[i].layers == before[i].layers
+      and before[i].symbol < symbols.size
+      and after[i].symbol < new_symbols.size
+      and if symbols[before[i].symbol].name == old_name {
+        new_symbols[after[i].symbol].name == new_name
+      } else {
+        new_symbols[after[i].symbol].name == symbols[before[i].symbol].name
+      }
+  }
+}
+
+pub spec fn has_swapped_symbols(
+  before: [Symbol],
+  old_name: Str,
+  new_name: Str,
+  after: [Symbol],
+) -> Bool {
+  after.size == before.size and every symbol in before {
+    any other in after {
+      other.name == symbol.name and match symbol.body {
+        :furniture(_) => other.body == symbol.body
+        :group(parts) => other.body is :group(new_parts)
+          and are_swapped(before, parts, old_name, new_name, after, new_parts)
+      }
+    }
   }
 }
 
