@@ -1,6 +1,10 @@
 // Places one symbol wherever another was placed.
+part lemmas/swapping
+
 import ./copying { places }
 import ./draft { Draft }
+import ./geometry { Frame }
+import ./layout { Search, found_among, found_at, found_in, found_on_floor, is_visible, origin }
 import ./plan { Placement, Plan, Symbol }
 
 pub type Refusal = no_such_symbol(Text) | would_contain_itself(old_name: Text, new_name: Text)
@@ -30,6 +34,19 @@ pub fn swap_symbol(floor: Plan, old_name: Str, new_name: Str) -> Plan {
 
   claim if succeeds { identical(result.layers, floor.layers) }
 
+  // However the layers are set, the floor loses what came from the old symbol's placements, and
+  // gains what the new one holds at those. All other furniture stays as it was.
+  claim every search: Search {
+    if succeeds {
+      found_on_floor(result, search)
+        == found_on_floor(floor, search)
+          - in_place_of(floor, old_name, old_name, search)
+          + in_place_of(floor, old_name, new_name, search)
+    }
+  } by {
+    floor_is_exchanged(floor, result, old_name, new_name, search)
+  }
+
   // A missing name is refused. Otherwise, with nothing to swap, the plan is as it was.
   claim if not (defines(floor, old_name) and defines(floor, new_name)) {
     fails
@@ -50,6 +67,35 @@ pub fn swap_symbol(floor: Plan, old_name: Str, new_name: Str) -> Plan {
     if flaw is not :contains_itself(_) { panic("a swap changes no name or layer") }
     fail Refusal.would_contain_itself(old_name, new_name)
   }
+}
+
+// What the symbol `stand_in` would put on the floor if it stood wherever `name` is placed.
+pub spec fn in_place_of(floor: Plan, name: Str, stand_in: Str, search: Search) -> Int {
+  id = floor.symbols.find_where(symbol => symbol.name == name) else return 0
+  stand_in_id = floor.symbols.find_where(symbol => symbol.name == stand_in) else return 0
+  exchange = Exchange { symbols: floor.symbols, id, stand_in: stand_in_id, search }
+  exchange.found_among(floor.placements, floor.symbols.size, origin())
+}
+
+// The same question, by the symbols' ids.
+pub spec data Exchange { symbols: List<Symbol>, id: Int, stand_in: Int, search: Search }
+
+// These place only symbols below `end`.
+pub spec fn Exchange.found_among(self, placements: [Placement], end: Size, frame: Frame) -> Int {
+  decreases (end, 1)
+
+  placements.sum(placement => @found_at(placement, end, frame))
+}
+
+pub spec fn Exchange.found_at(self, placement: Placement, end: Size, frame: Frame) -> Int {
+  decreases (end, 0)
+
+  if not is_visible(placement.layers, @search.layers) { return 0 }
+  inner = frame.around(placement.pose.frame())
+  if placement.symbol == @id { return found_in(@symbols, @stand_in, inner, @search) }
+  if not placement.symbol < end <= @symbols.size { return 0 }
+  :group(parts) = @symbols[placement.symbol].body else return 0
+  @found_among(parts, placement.symbol, inner)
 }
 
 pub spec fn defines(floor: Plan, name: Str) -> Bool {
