@@ -29,6 +29,16 @@ echo "removed the symbol 'row'" | diff - notes
 "$PROGRAM" show wedding.plan | grep -qxF 'place table at 13100,2000 mirror  # 4'
 "$PROGRAM" layers wedding.plan --show rain -o wet.plan | grep -q '1  Dance floor'
 
+# The garden's chairs become the hall's own.
+"$PROGRAM" swap wedding.plan chair-2 chair -o gold.plan > gold 2> notes
+echo "swapped 'chair-2' for 'chair'" | diff - notes
+diff - gold <<END
+Count  Furniture      Size
+    7  Banquet table  1800 x 750 mm
+   38  Gold chair     450 x 450 mm
+Hidden layers, not counted: rain
+END
+
 # A listing builds the same file again, even from a pipe.
 "$PROGRAM" show wedding.plan | "$PROGRAM" build /dev/stdin -o again.plan > /dev/null
 cmp wedding.plan again.plan
