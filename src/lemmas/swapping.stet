@@ -53,7 +53,6 @@ proof fn symbol_is_unchanged(
   claim found_in(after.symbols, moved, frame, search) == found_in(before.symbols, id, frame, search)
   decreases moved
 
-  namesake(before, after, old_id, new_id, id, moved)
   if before.symbols[id].body is :group(parts) and after.symbols[moved].body is :group(new_parts) {
     layout.open_group(before.symbols, id, parts, frame, search)
     layout.open_group(after.symbols, moved, new_parts, frame, search)
