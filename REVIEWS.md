@@ -35,3 +35,62 @@ Each of these follows a rule in README.md or NOTES.md, but could hurt a user.
 5. **A symbol can't be swapped for a group that holds it,** as with `swap hall.plan chair side`. It's
    refused with a clear message, and is the open question in NOTES.md. Going from a table to the same
    table with flowers on it still takes editing the text.
+
+## 2027-01-07, at 085bf13: two bugs, both in the drawing
+This looked where the review above didn't. Tried on the built program:
+- Looking at drawings of realistic rooms, with seat pads, screens, a marquee and 46 kinds of furniture.
+  There's still no SVG viewer here, so I drew them with a small renderer of my own, in the DejaVu fonts.
+  Both bugs can also be seen in the SVG's coordinates. In 600 random rooms where no pieces overlap, no
+  number covered another.
+- Every Unicode character that a description may hold, through `build`, `show`, the list and an XML
+  parser's reading of the key. All came out as NOTES.md says.
+- About 45 odd command lines, with negative numbers, missing values, names like options, and file names
+  that are very long or aren't UTF-8.
+- 200 signals sent during imports, limits on file size and open files, a closed or full standard error,
+  45 runs at once on one plan by three paths, and two plans imported into each other at once. No plan was
+  damaged, no finished change was lost, and a plan kept its permissions.
+- 50,000 layers on one placement, and 50,000 clashes named `c`, `c-2`, `c-3` and so on. No command took 1 s.
+
+### Bugs
+For each, add the lines to the end of examples/wedding.txt, `build` it, and `draw` it with `--allow 75`.
+The printed list is right in both.
+
+1. **With just two pieces on one spot, their numbers are printed over each other, and can't be read.**
+
+       furniture pad 400x400 'Seat pad'
+       place pad at 17200,370
+
+   - Right: the chair's 198 and the pad's 230 can both be read. NOTES.md says that a number "moves off
+     its center to avoid a smaller piece or another number", and "Only in a heap do numbers cover each
+     other". A pad on a chair isn't a heap, and there's empty floor next to it.
+   - Seen: both are printed at the chair's center, in fonts of 2.9 and 2.6 mm, and enlarging doesn't help.
+     With a pad on every chair, that happens to 152 of the 200.
+   - A chair that's doubled by mistake does it too. With only `place chair at 17210,370` added, 198 and
+     199 are printed 0.1 mm apart. Those are the numbers that `Overlapping pieces: 198, 199` sends the
+     user to look for.
+
+2. **A thin piece has no thick edge, so the drawing doesn't show which way it faces.**
+
+       furniture screen 3000x50
+       place screen at 7000,13500
+
+   - Right: its upper edge is thick, or its lower one with `turn 180`. README.md and the key both say "A
+     rectangle faces its thick edge", and the ticket for `draw` asked that a rectangle mark that edge.
+   - Seen: the two drawings are the same in every pixel at 600 dpi, though the list says `up` for one and
+     `down` for the other. The SVG has a mark, but it's 0.067 mm thick and lies wholly within the black
+     outline, so enlarging doesn't help. A depth of 80 mm is no better. So from the drawing, the crew
+     can't tell the front of a screen, a backdrop or a seating chart from its back.
+
+### For the owner to decide
+The five points above still stand. These also follow the rules, but could hurt a user.
+
+6. **A marquee or a carpet makes the overlap warning useless, and hides the grid.** Add
+   `furniture tent 26000x15000 Marquee` and `place tent at 13000,7000` to the wedding. All 230 pieces are
+   red and listed as overlapping, so a real clash wouldn't stand out. The grid shows only outside the
+   marquee. Hiding it on a layer cures both, but takes it out of the count. Should there be furniture
+   that other pieces may stand on?
+7. **An import counts furniture on `Rain` while the plan's `rain` is hidden.** Put a table of
+   examples/garden.txt on a shown layer `Rain`, and import that into the hall. The table and its chairs
+   are counted, and the sheet still ends with `Hidden layers, not counted: rain`. Names are compared
+   exactly, and standard error does say `added the layer 'Rain', which is shown`. But it's the same
+   miscount as `--on rian` gave, which is now refused. Should layers that differ only in case get a warning?
