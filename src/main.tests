@@ -1005,3 +1005,116 @@ test "a swap that would make a plan too large to count isn't saved" with scenari
     expect run_command("swap huge stool s62 -o huge").exit_code == 0
   })
 }
+
+const white_hall = """
+  layer rain hidden
+  furniture guest 450x450 'White chair'
+  furniture vip 450x450 'White chair'
+  furniture pad 400x400 'Seat pad'
+  furniture screen 3000x50 Screen
+  symbol spare
+    place guest on rain
+  end
+  place guest at 1000,500
+  place guest at 1010,500
+  place vip at 25000,500
+  place pad at 25000,500
+  place screen at 7000,13500
+  place screen at 19000,13500 turn 180
+  """
+
+const gold_wing = """
+  furniture guest-2 450x450 'Gold chair'
+  furniture guest 450x450 'Gold chair'
+  furniture vip 450x450 'Gold chair'
+  furniture throne 700x700 Throne
+  place guest-2 at 0,0
+  place guest at 1000,0
+  place vip at 2000,0
+  place throne at 3000,0
+  """
+
+// The crew's sheet for the white hall, once it has this many of the wing's pieces.
+fn sheet_with_wing(gold_chairs: Int, thrones: Int) -> Text {
+  """
+    Count  Furniture    Size
+        {gold_chairs}  Gold chair   450 x 450 mm
+        2  Screen       3000 x 50 mm
+        1  Seat pad     400 x 400 mm
+        {thrones}  Throne       700 x 700 mm
+        3  White chair  450 x 450 mm
+    Hidden layers, not counted: rain
+
+    """
+}
+
+test "a wing that's imported twice keeps its symbols apart, so a swap finds both VIP seats"
+    with scenarios {
+  files: [(Str, [u8])] = [("hall.txt", white_hall), ("wing.txt", gold_wing)]
+  scenarios.run(main, autostart: false, files: files, () => {
+    expect run_command("build hall.txt -o hall").stdout == """
+      Count  Furniture    Size
+          2  Screen       3000 x 50 mm
+          1  Seat pad     400 x 400 mm
+          3  White chair  450 x 450 mm
+      Hidden layers, not counted: rain
+
+      """
+    expect run_command("build wing.txt -o wing").stdout == """
+      Count  Furniture   Size
+          3  Gold chair  450 x 450 mm
+          1  Throne      700 x 700 mm
+
+      """
+    expect run_command("import hall wing --at 10000,4000 -o hall") == CommandResult {
+      stdout: sheet_with_wing(3, 1),
+      stderr: "renamed 'guest' to 'guest-3'\nrenamed 'vip' to 'vip-2'\n",
+    }
+
+    expect run_command("import hall wing --at 10000,6000 -o hall") == CommandResult {
+      stdout: sheet_with_wing(6, 2),
+      stderr: """
+        merged 'guest-2' with the matching 'guest-2'
+        merged 'guest' with the matching 'guest-3'
+        merged 'vip' with the matching 'vip-2'
+        merged 'throne' with the matching 'throne'
+
+        """,
+    }
+
+    expect run_command("show hall").stdout == """
+      layer rain hidden
+      furniture guest 450x450 'White chair'
+      furniture vip 450x450 'White chair'
+      furniture pad 400x400 'Seat pad'
+      furniture screen 3000x50 Screen
+      symbol spare
+        place guest at 0,0 on rain
+      end
+      furniture guest-2 450x450 'Gold chair'
+      furniture guest-3 450x450 'Gold chair'
+      furniture vip-2 450x450 'Gold chair'
+      furniture throne 700x700 Throne
+      place guest at 1000,500  # 1
+      place guest at 1010,500  # 2
+      place vip at 25000,500  # 3
+      place pad at 25000,500  # 4
+      place screen at 7000,13500  # 5
+      place screen at 19000,13500 turn 180  # 6
+      place guest-2 at 10000,4000  # 7
+      place guest-3 at 11000,4000  # 8
+      place vip-2 at 12000,4000  # 9
+      place throne at 13000,4000  # 10
+      place guest-2 at 10000,6000  # 11
+      place guest-3 at 11000,6000  # 12
+      place vip-2 at 12000,6000  # 13
+      place throne at 13000,6000  # 14
+
+      """
+    expect run_command("swap hall vip-2 throne -o hall")
+      == CommandResult { stdout: sheet_with_wing(4, 4), stderr: "swapped 'vip-2' for 'throne'\n" }
+
+    // The spare is never placed, and its guest is hidden, but it would still contain itself.
+    expect run_expecting(false, "swap hall guest spare -o hall").stderr.contains("itself")
+  })
+}
