@@ -1,4 +1,5 @@
 import ./count
+import ./draft { Draft }
 import ./layers { add }
 import ./model
 import ./plan_file
@@ -109,6 +110,25 @@ test "an import adds just the other plan's pieces, and a second adds no symbols"
   expect count.furniture(merged) == model.counts(merged)
   expect plan_file.decode(plan_file.encode(merged)) == merged
   expect merge(merged, theirs, request).floor.symbols == merged.symbols
+}
+
+test "importing an arrangement again places the same symbols, and defines none" (
+  a: model.Recipe,
+  b: model.Recipe,
+  choice: model.Choice,
+) {
+  // Each of their symbols has a twin, and each is placed. Many of the names clash with ours.
+  drawn = b.plan().symbols
+  symbols = drawn + drawn.map(symbol => Symbol { ..symbol, name: "{symbol.name}-{choice + 4}" })
+  placements = List.filled_by(symbols.size, symbol => Placement { symbol })
+  theirs = Draft { layers: b.plan().layers, symbols, placements }.to_plan()
+  ours = each(a.plan(), purge.purge(a.plan()), source.parse(""))
+  request = Request { symbol: each(none, some(symbols[choice % symbols.size].name)) }
+
+  once = merge(ours, theirs, request).floor
+  twice = merge(once, theirs, request).floor
+  expect twice.placements[once.placements.size..] == once.placements[ours.placements.size..]
+  expect twice.symbols == once.symbols
 }
 
 test "an import brings just the symbols and layers that it needs, under the right names" (
