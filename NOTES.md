@@ -29,6 +29,8 @@
 16. A swap changes only which symbol is placed. Each placement keeps its number, position, mirror, turn
     and layers.
 17. Furniture that doesn't come from a placement of OLD stays exactly as it was in a swap, hidden or not.
+18. Importing the same arrangement twice in a row places the same symbols both times, and the second
+    import defines none.
 
 ## Other rules
 - What a plan "really needs" is the furniture that's placed, at any depth, and not hidden. A placement
@@ -40,8 +42,10 @@
 - A symbol that clashes becomes the first of NAME-2, NAME-3 and so on that neither plan has. Its
   furniture keeps its description, so the crew's count doesn't show the new name.
 - The order of a symbol's parts doesn't matter to a match, but their nesting and their layers do.
-- If several symbols match, the one with the same name is used, or else the first. Symbols that come
-  from the same file are never merged with each other.
+- Two symbols of one file that match each other are both added if the plan has no match for them. If
+  it has, they can both merge with the same one. README.md says which match is used.
+- When a match is chosen, NAME-2, NAME-3 and so on have no upper limit. NAME-1 and NAME-02 aren't among
+  them, and the order of `show` decides between them, whatever their numbers.
 - An import matches layers by name. If the two plans disagree about one, the plan that's imported
   into keeps its own setting, and the command says so.
 - `import --on` is refused unless one of the two plans defines the layer, even if the import would

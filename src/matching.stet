@@ -6,7 +6,8 @@ import ./copying { is_faithful }
 import ./plan { Body, Name, Placement, Symbol, is_ordered }
 
 // Returns, for each of their symbols, one of ours that matches it, if there is one. Of several, it
-// takes the one with the same name, or else the first.
+// takes the one with the same name, or else the first that a clash could have renamed from that
+// name, or else the first.
 pub fn find_matches(ours: [Symbol], theirs: [Symbol]) -> List<Size?> {
   proved require is_ordered(ours), is_ordered(theirs)
   claim never panics
@@ -19,22 +20,12 @@ pub fn find_matches(ours: [Symbol], theirs: [Symbol]) -> List<Size?> {
   their_numbers = catalog.number_all(theirs)
   proof copying.stays_faithful(ours, our_numbers, our_entries, catalog.entries)
 
-  var first = Map<Size?, Size>(), named = Map<(Size?, Name), Size>()
-  for id in reverse 0..ours.size {
-    invariant every number, each in first { each < ours.size and our_numbers[each] == number }
-    invariant every key, each in named {
-      each < ours.size and our_numbers[each] == key.0 and ours[each].name == key.1
-    }
-
-    invariant every each in id..ours.size {
-      first.get(our_numbers[each]) is some(found)
-        and id <= found <= each
-        and named.has((our_numbers[each], ours[each].name))
-    }
-
-    first[our_numbers[id]] = id
-    named[(our_numbers[id], ours[id].name)] = id
-  }
+  first = first_with_each(our_numbers)
+  named = first_with_each(List.filled_by(ours.size, id => (our_numbers[id], ours[id].name)))
+  their_names = Set.of(theirs.map(symbol => symbol.name))
+  renamed = first_with_each(
+    List.filled_by(ours.size, id => (our_numbers[id], former_name(ours[id].name, their_names)))
+  )
 
   var matches = List<Size?>.filled(theirs.size, none)
   for id, symbol in theirs {
@@ -47,7 +38,10 @@ pub fn find_matches(ours: [Symbol], theirs: [Symbol]) -> List<Size?> {
       one_number(catalog.entries, theirs, id, number, ours, each, our_numbers[each] else 0)
     }
 
-    found = named.get((number, symbol.name)) else first.get(number) else continue
+    found = named.get((number, symbol.name))
+      else renamed.get((number, symbol.name))
+      else first.get(number)
+      else continue
     proof contents.symmetric(ours, found, catalog.entries, number)
     proof contents.transitive(theirs, id, catalog.entries, number, ours, found)
     matches[id] = found
@@ -56,16 +50,56 @@ pub fn find_matches(ours: [Symbol], theirs: [Symbol]) -> List<Size?> {
   matches
 }
 
-// If any of ours matches their symbol `id`, one is chosen, by its name or else by its position.
+// If any of ours matches their symbol `id`, one is chosen, by its name and then by its position.
 pub spec fn is_best_match(ours: [Symbol], theirs: [Symbol], id: Int, chosen: Size?) -> Bool {
   every each in 0..ours.size {
     if are_same(theirs, id, ours, each) {
       chosen is some(found)
         and found < ours.size
-        and (ours[found].name == theirs[id].name
-          or (ours[each].name != theirs[id].name and found <= each))
+        and (rank(ours[found].name, theirs, id), found) <= (rank(ours[each].name, theirs, id), each)
     }
   }
+}
+
+// How well one of our names suits their symbol `id`. The lowest is best.
+pub spec fn rank(name: Name, theirs: [Symbol], id: Int) -> Int {
+  if name == theirs[id].name { return 0 }
+  is_theirs = any symbol in theirs { symbol.name == name }
+  if is_numbered(name, theirs[id].name) and not is_theirs { 1 } else { 2 }
+}
+
+// Whether the name is BASE-2, BASE-3 or so on.
+pub spec fn is_numbered(name: [u8], base: [u8]) -> Bool {
+  any suffix: Suffix {
+    suffix.number >= 2 and name == base + ['-'] + decimal(suffix.number)
+  }
+}
+
+pub spec data Suffix { number: Int }  // This has no limit, as a plain Int would.
+
+// The name that a symbol had, if it got this one from a clash with the plan that has `their_names`.
+fn former_name(name: Name, their_names: Set<Name>) -> Text? {
+  claim every base: Text {
+    (result == base) == (is_numbered(name, base) and not their_names.has(name))
+  }
+
+  (base, some(digits)) = name.cut_last('-') else return none
+  is_number = not digits.is_empty() and digits.bytes.all(byte => byte.is_digit())
+  if not is_number or digits[0] == '0' or digits == "1" or their_names.has(name) { return none }
+  proof one_decimal(digits)
+  spec suffix = Suffix { number: value_of_digits(digits, 10) }
+  prove suffix.number >= 2 and name.bytes == base.bytes + ['-'] + decimal(suffix.number)
+  base
+}
+
+// Where each key is first found.
+fn first_with_each<K: Key + Copy>(keys: [K]) -> Map<K, Size> {
+  claim every key, at in result { at < keys.size and keys[at] == key }
+  claim every at, key in keys { result.get(key) is some(first) and first <= at }
+
+  var first = Map<K, Size>()
+  for at, key in reverse keys { first[key] = at }
+  first
 }
 
 // Holds each distinct body once. A group's parts refer to earlier entries, so comparing two bodies
