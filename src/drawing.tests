@@ -224,6 +224,20 @@ test "every number of a wedding of 200 guests is in at least 7-point type, and a
   expect are_apart(numbers_in(elements)) and not elements.any(one => one.is_red())
 }
 
+test "a doubled chair or seat pads leave every number of the wedding readable" {
+  pad = "furniture pad 400x400 'Seat pad'\n"
+  pads = "symbol pair\nplace pad at -300,-1130\nplace pad at 300,-1130"
+  (text, count) = each(
+    ("{wedding}place chair at 17210,370", 230),
+    ("{wedding}{pad}place pad at 17200,370", 230),
+    ("{wedding.replace("symbol pair", pads)}{pad}", 421),
+  )
+  elements = drawn(text, 75)
+  numbers = numbers_in(elements)
+  expect numbers.size == count and are_apart(numbers)
+  expect elements.all(one => one.group != "numbers" or one.number("font-size") >= 1.5)
+}
+
 type Little = Int where 0 <= it <= 4
 
 test "each of the model's pieces is drawn once, to scale with y up, and red just if it overlaps" (

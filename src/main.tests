@@ -5,6 +5,7 @@ import server/scenarios {
 }
 import ./model { Standing }
 import ./plan { Visibility }
+import ./svg
 
 const hall = """
   layer rain hidden
@@ -1116,5 +1117,32 @@ test "a wing that's imported twice keeps its symbols apart, so a swap finds both
 
     // The spare is never placed, and its guest is hidden, but it would still contain itself.
     expect run_expecting(false, "swap hall guest spare -o hall").stderr.contains("itself")
+  })
+}
+
+test "a hall with a doubled chair and a seat pad has six readable numbers" with scenarios {
+  files: [(Str, [u8])] = [("hall", file_built_from(white_hall))]
+  scenarios.run(main, autostart: false, files: files, () => {
+    expect run_command("draw hall -o hall.svg") == CommandResult {
+      stdout: """
+        Piece      X      Y  Faces  Furniture    Size
+            1   7000  13500  up     Screen       3000 x 50 mm
+            2  19000  13500  down   Screen       3000 x 50 mm
+            3  25000    500  up     Seat pad     400 x 400 mm
+            4   1000    500  up     White chair  450 x 450 mm
+            5   1010    500  up     White chair  450 x 450 mm
+            6  25000    500  up     White chair  450 x 450 mm
+        Hidden layers, not counted: rain
+        Overlapping pieces: 3, 4, 5, 6
+
+        """,
+    }
+
+    elements = svg.elements(read_file_bytes("hall.svg") else panic("it's been drawn"))
+    numbers = elements.filter(one => one.group == "numbers")
+    expect numbers.size == 6 and numbers.all(one => one.number("font-size") >= 1.5)
+    expect numbers.all(one => {
+      numbers.count(other => other.number_area().meets(one.number_area())) == 1
+    })
   })
 }
