@@ -1,10 +1,11 @@
 import shlex
+import ./crowd
 import ./model
 import ./overlap
 import ./paper { Area }
 import ./plan { Name }
 import ./source
-import ./svg { Element, is_near, is_within }
+import ./svg { Element, is_near, is_within, least }
 
 fn drawn(text: Str, allowance: overlap.Allowance = 0) -> List<Element> {
   svg.elements(encode(Room(source.parse(text), allowance)))
@@ -12,15 +13,7 @@ fn drawn(text: Str, allowance: overlap.Allowance = 0) -> List<Element> {
 
 fn shapes_in(elements: [Element]) -> List<Element> { elements.filter(one => one.is_shape()) }
 
-fn bounds(shapes: [Element]) -> Area {
-  areas = shapes.map(shape => shape.area())
-  (left, top) = (least(areas.map(area => area.left)), least(areas.map(area => area.top)))
-  right = -least(areas.map(area => -area.right()))
-  bottom = -least(areas.map(area => -area.bottom()))
-  Area { left, top, width: right - left, height: bottom - top }
-}
-
-fn least(numbers: [F64]) -> F64 { numbers.min() else panic("there's a shape") }
+fn bounds(shapes: [Element]) -> Area { svg.bounds(shapes.map(shape => shape.area())) }
 
 test "a drawing is one landscape A4 page, and is known by its first lines" {
   file = encode(Room(source.parse(each("", "furniture a 1x1\nplace a")), 0))
@@ -120,6 +113,23 @@ test "a piece that's too small for its number has it alongside, if it stands alo
   row = List.filled_by(30, at => "place a at {50 * at},0\n").join("")
   crowded = drawn("furniture a 50x50\n{row}place a at 90000,-9000")
   expect is_within(numbers_in(crowded)[15], shapes_in(crowded)[15].area())
+}
+
+test "in a room with no heap, no number covers another, and each is on or next to its piece" (
+  seed: Int,
+) {
+  crowded = crowd.drawn(seed)
+  numbers = numbers_in(crowded.elements)
+  expect numbers.size == crowded.areas.size and are_apart(numbers)
+  for at, number in numbers {
+    expect is_within(number, paper.printable)
+
+    // Pieces with one outline have their numbers in a block, and it's the block that's alongside.
+    twins = List
+      .filled_by(numbers.size, other => other)
+      .filter(other => crowded.areas[other] == crowded.areas[at])
+    expect crowded.distance(at, svg.bounds(twins.map(twin => numbers[twin]))) < 1.0
+  }
 }
 
 test "the grid's labels tell where a piece stands, at a spacing that suits the room" {

@@ -100,3 +100,13 @@ pub fn Element.is_red(self) -> Bool {
 pub fn is_near(a: F64, b: F64) -> Bool { (a - b).abs() < 0.001 }
 
 pub fn is_within(inner: Area, outer: Area) -> Bool { outer.inset(-0.001).holds(inner) }
+
+// The smallest area that holds all of these.
+pub fn bounds(areas: [Area]) -> Area {
+  (left, top) = (least(areas.map(area => area.left)), least(areas.map(area => area.top)))
+  right = -least(areas.map(area => -area.right()))
+  bottom = -least(areas.map(area => -area.bottom()))
+  Area { left, top, width: right - left, height: bottom - top }
+}
+
+pub fn least(numbers: [F64]) -> F64 { numbers.min() else panic("there's a number") }
