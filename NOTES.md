@@ -31,6 +31,7 @@
 17. Furniture that doesn't come from a placement of OLD stays exactly as it was in a swap, hidden or not.
 18. Importing the same arrangement twice in a row places the same symbols both times, and the second
     import defines none.
+19. In a room with no heap, no number covers another. A heap is more than four pieces on one spot.
 
 ## Other rules
 - What a plan "really needs" is the furniture that's placed, at any depth, and not hidden. A placement
@@ -92,6 +93,9 @@
 - In the drawing, "larger" goes by area.
 - A piece's number is on the piece, and moves off its center to avoid a smaller piece or another
   number. A piece that's too small for a readable number has it alongside, if there's space. Pieces
-  with the same outline share it, with their numbers in rows. Only in a heap do numbers cover each other.
+  with the same outline share it, with their numbers in rows.
+- Where one piece's number would leave too little space for that of a piece beneath it, the two go in
+  rows on the part that the pieces have in common. A number with no gap left on its piece goes next to it.
+- Pieces that only touch don't make a heap, and `--allow` has no bearing on what's one.
 - The key gives a row's numbers as a range, such as 4-203. A long description is wrapped and never cut.
   U+FFFE and U+FFFF, which SVG can't hold, are drawn as U+FFFD.

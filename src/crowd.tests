@@ -25,7 +25,9 @@ pub fn drawn(seed: Int) -> Crowd {
   var rng = random.new(seed)
   reach = reaches[rng.below(reaches.size)]
   var text = "furniture peg round 1 Peg\nplace peg at {reach},{reach / 2}\n"
-  for at in 0..[1, 9, 99][rng.below(3)] { text.add("place peg at {-reach - 2 * at},{-reach / 2}\n") }
+  for at in 0..[1, 9, 99][rng.below(3)] {
+    text.add("place peg at {-reach - 2 * at},{-reach / 2}\n")
+  }
 
   kinds = List.filled_by(3, _ => sizes[rng.below(sizes.size)])
   var crowded = List<PlacedPiece>()
@@ -51,8 +53,8 @@ fn box_around(placed: PlacedPiece) -> Area {
   paper.centered(F64(placed.pose.x), -F64(placed.pose.y), F64(width), F64(height))
 }
 
-// Whether the boxes around more than four of them cover one spot. If any spot has that many, so does
-// one that's just inside the left edge of a box and the top edge of another.
+// Whether the boxes around more than four of them cover one spot. If any spot has that many, so
+// does one that's just inside the left edge of a box and the top edge of another.
 fn has_heap(placed: [PlacedPiece]) -> Bool {
   boxes = placed.map(one => box_around(one))
   boxes.any(one => boxes.any(other => {

@@ -115,6 +115,12 @@ test "a piece that's too small for its number has it alongside, if it stands alo
   expect is_within(numbers_in(crowded)[15], shapes_in(crowded)[15].area())
 }
 
+test "a thin piece that's doubled still has both numbers alongside" {
+  elements = drawn("furniture a 3000x50\nplace a\nplace a at 10,10\nplace a at 20000,9000")
+  numbers = numbers_in(elements)
+  expect are_apart(numbers) and numbers.all(number => number.height > 1.4)
+}
+
 test "in a room with no heap, no number covers another, and each is on or next to its piece" (
   seed: Int,
 ) {

@@ -22,6 +22,16 @@ pub fn Outline.holds(self, area: Area) -> Bool {
   not @is_round or 4.0 * (across * across + down * down) <= @area.width * @area.width
 }
 
+// The positions, from `start` up to `end`, of the outlines whose boxes meet the area.
+pub fn meeting(outlines: [Outline], start: Size, end: Size, area: Area) -> List<Size> {
+  var found = List<Size>()
+  for at, outline in outlines[start..end] {
+    if outline.area.meets(area) { found.push(start + at) }
+  }
+
+  found
+}
+
 // One outline on the page. Pieces that are stacked exactly on each other share a figure, so that
 // none of them hides another's number or the edge that it faces.
 pub data Figure {
@@ -82,6 +92,12 @@ pub fn Figure.interior(self) -> Area {
 
   margin = min(@line_width(), @shorter_side() / 8.0)
   Area { left, top, width: right - left, height: bottom - top }.inset(margin)
+}
+
+// The largest rectangle that's all inside its outline and its marks.
+pub fn Figure.core(self) -> Area {
+  space = @interior()
+  if @is_round { space.inset(space.width * (1.0 - 0.5.sqrt()) / 2.0) } else { space }
 }
 
 pub fn Figure.outline(self) -> Outline { Outline { area: @area, is_round: @is_round } }

@@ -18,6 +18,8 @@ const largest_size = 3.5
 const readable_size = 2.0
 const unreadable_size = 1.2
 
+const most_on_one_spot = 4  // More pieces than this are a heap.
+
 // A figure's numbers, set in rows.
 data Block { numbers: [Int], columns: Int, digits: Int }
 
@@ -25,11 +27,19 @@ fn Block.column_width(self) -> F64 { F64(@digits) * digit_width + space_width }
 fn Block.width(self) -> F64 { F64(@columns) * @column_width() - space_width }
 fn Block.height(self) -> F64 { F64(@numbers.size.ceil_div(@columns)) * line_height }
 
+fn Block.area_at(self, center: Area, size: F64) -> Area {
+  paper.centered(center.center_x(), center.center_y(), @width() * size, @height() * size)
+}
+
+// The largest font that fits it in the space.
+fn Block.size_for(self, space: Area) -> F64 {
+  min(space.width / @width(), space.height / @height())
+}
+
 // The largest font that fits it in the figure.
 fn Block.size_in(self, figure: Figure) -> F64 {
   space = figure.interior()
-  if figure.is_round { return space.width / @width().hypot(@height()) }
-  min(space.width / @width(), space.height / @height())
+  if figure.is_round { space.width / @width().hypot(@height()) } else { @size_for(space) }
 }
 
 fn block_for(figure: Figure) -> Block {
@@ -39,23 +49,84 @@ fn block_for(figure: Figure) -> Block {
   choices.max_by(block => block.size_in(figure)) else panic("a figure has a number")
 }
 
+// The font of its numbers, if nothing is in their way.
+fn size_on(figure: Figure) -> F64 { min(block_for(figure).size_in(figure), largest_size) }
+
 // `stacked` has the figures from the bottom up.
 pub fn svg(stacked: [Figure], frame: Area) -> Html {
   outlines = stacked.map(figure => figure.outline())
   var taken = List<Area>(), lines = List<Html>()
+  var is_numbered = List.filled(stacked.size, false)
   for at, figure in reverse stacked {
-    block = block_for(figure)
-    size = min(block.size_in(figure), largest_size)
-    outside = if size < unreadable_size { beside(outlines, at, block, taken, frame) } else { none }
-    free = outside else within(figure, block, size, outlines[at + 1..], taken)
+    if is_numbered[at] { continue }
+    own = block_for(figure)
+    if size_on(figure) < unreadable_size and beside(outlines, at, own, taken, frame) is some(area) {
+      taken.push(area)
+      lines.push(own.svg(area))
+      continue
+    }
+
+    beneath = figures.meeting(outlines, 0, at, figure.area)
+    above = figures.meeting(outlines, at + 1, outlines.size, figure.area)
+    is_heaped = is_in_heap(figure, stacked, beneath + above)
+    host = if is_heaped { figure } else { shared_with(figure, stacked, beneath, edit is_numbered) }
+    (block, size) = (block_for(host), size_on(host))
+    free = within(host, block, size, above.map(other => outlines[other]), taken)
+      else if is_heaped { none } else { squeezed(host, block, size, taken) }
     if free is some(area) { taken.push(area) }
 
-    // In a heap of pieces there's no free place, and the number goes on top of the others.
-    area = free else spot_on(figure, block, size, _ => true) else panic("it fits at the center")
-    lines.push(block.svg(area))
+    // In a heap it would take too long to search on, so the number goes on top of the others.
+    lines.push(block.svg(free else block.area_at(host.interior(), size)))
   }
 
   "<g id=\"numbers\" font-family=\"Verdana, 'DejaVu Sans', sans-serif\">\n{lines}</g>\n"
+}
+
+// Whether the figure's center is in a heap. Pieces that only touch there don't make one.
+fn is_in_heap(figure: Figure, stacked: [Figure], others: [Size]) -> Bool {
+  own = figure.area
+  spot = paper.centered(own.center_x(), own.center_y(), own.width / 100.0, own.height / 100.0)
+  var depth = figure.numbers.size
+  for at in others {
+    if stacked[at].outline().holds(spot) { depth += stacked[at].numbers.size }
+    if depth > most_on_one_spot { return true }
+  }
+
+  false
+}
+
+// A figure's number can leave too little space for that of one beneath it, as a seat pad's does for
+// its chair's. Then they share the part that they have in common, which is returned as one figure
+// with all their numbers.
+fn shared_with(
+  figure: Figure,
+  stacked: [Figure],
+  beneath: [Size],
+  edit is_numbered: List<Bool>,
+) -> Figure {
+  var host = figure, common = figure.core()
+  var number = block_for(host).area_at(common, size_on(host))
+  for at in reverse beneath {
+    other = stacked[at]
+    if not other.area.meets(number) or is_numbered[at] { continue }
+    block = block_for(other)
+    alone = block.largest_gap(other.core(), [number], 0.0).map(gap => block.size_for(gap)) else 0.0
+    joined = Figure {
+      ..host,
+      area: common.common(other.core()),
+      is_round: false,
+      numbers: (host.numbers + other.numbers).sorted(),
+      facings: [],
+    }
+
+    if alone >= min(size_on(other), readable_size) or alone >= size_on(joined) { continue }
+    is_numbered[at] = true
+    common = joined.area
+    number = block_for(joined).area_at(common, size_on(joined))
+    host = joined
+  }
+
+  host
 }
 
 // How far a number may move from its figure's center toward an edge.
@@ -63,8 +134,7 @@ const shifts = [0.0, -0.5, 0.5, -0.9, 0.9]
 
 // A place on the figure, near its center. It keeps off the figures above if it can still be read
 // there, and otherwise at least off their numbers.
-fn within(figure: Figure, block: Block, size: F64, above: [Outline], taken: [Area]) -> Area? {
-  covers = above.filter(other => other.area.meets(figure.area))
+fn within(figure: Figure, block: Block, size: F64, covers: [Outline], taken: [Area]) -> Area? {
   numbers = taken.filter(area => area.meets(figure.area))
   sizes = [size, 0.75 * size, 0.5 * size, 0.35 * size]
   for smaller in sizes.filter(one => one >= min(size, readable_size)) {
@@ -98,22 +168,57 @@ fn spot_on(figure: Figure, block: Block, size: F64, is_free: fn(Area) -> Bool) -
   none
 }
 
-// A place next to a figure that's too small for its number, where no other figure is as close.
+// The last resort: the largest gap between the obstacles, in a font that may be far smaller. If the
+// figure has no such gap, the search spreads out from it until there is one.
+fn squeezed(figure: Figure, block: Block, size: F64, obstacles: [Area]) -> Area {
+  var reach = 0.0
+  loop {
+    if block.largest_gap(figure.core().inset(-reach), obstacles, size / 20.0) is some(gap) {
+      // It doesn't fill the gap, or it would run into the next number.
+      return block.area_at(gap, min(0.8 * block.size_for(gap), size))
+    }
+
+    reach = max(2.0 * reach, size / 4.0)
+  }
+}
+
+// Cuts the space into gaps between the obstacles, and returns the one that fits the largest font,
+// if that's over `least`.
+fn Block.largest_gap(self, space: Area, obstacles: [Area], least: F64) -> Area? {
+  if @size_for(space) <= least { return none }
+  var inside = obstacles.filter(area => area.meets(space))
+  if inside.is_empty() { return space }
+  hole = inside.swap_remove(inside.size / 2)
+  var best: Area? = none
+  for part in space.without(hole) {
+    best = @largest_gap(part, inside, best.map(gap => @size_for(gap)) else least) else best
+  }
+
+  best
+}
+
+// A place next to a figure that's too small for its number, where no other figure is as close, but
+// for those on the same spot.
 fn beside(stacked: [Outline], at: Size, block: Block, taken: [Area], frame: Area) -> Area? {
   gap = 0.3
   own = stacked[at].area
+  center = paper.centered(own.center_x(), own.center_y(), 0.0, 0.0)
   (width, height) = (block.width() * readable_size, block.height() * readable_size)
   (across, down) = ((own.width + width) / 2.0 + gap, (own.height + height) / 2.0 + gap)
   for (x, y) in [(0.0, -down), (across, 0.0), (0.0, down), (-across, 0.0)] {
     area = paper.centered(own.center_x() + x, own.center_y() + y, width, height)
     around = area.inset(-2.0 * gap)
-    is_in_the_way = stacked[at + 1..].any(other => other.meets(around))
-      or stacked[..at].any(other => other.meets(around) and not other.holds(own))
+    is_in_the_way = stacked[at + 1..].any(other => crowds(other, area, around, center))
+      or stacked[..at].any(other => crowds(other, area, around, center) and not other.holds(own))
       or taken.any(other => other.meets(around))
     if frame.holds(area) and not is_in_the_way { return area }
   }
 
   none
+}
+
+fn crowds(other: Outline, area: Area, around: Area, center: Area) -> Bool {
+  other.meets(around) and (other.meets(area) or not other.holds(center))
 }
 
 fn Block.svg(self, area: Area) -> Html {

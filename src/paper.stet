@@ -33,6 +33,27 @@ pub fn Area.holds(self, other: Area) -> Bool {
     and other.bottom() <= @bottom()
 }
 
+fn between(left: F64, top: F64, right: F64, bottom: F64) -> Area {
+  Area { left, top, width: right - left, height: bottom - top }
+}
+
+// The part that's in both. If they don't meet, its width or height is 0 or less.
+pub fn Area.common(self, other: Area) -> Area {
+  (left, top) = (max(@left, other.left), max(@top, other.top))
+  between(left, top, min(@right(), other.right()), min(@bottom(), other.bottom()))
+}
+
+// What's above, below, left and right of a hole that meets it. Some of those may be empty.
+pub fn Area.without(self, hole: Area) -> [Area; 4] {
+  cut = @common(hole)
+  [
+    between(@left, @top, @right(), cut.top),
+    between(@left, cut.bottom(), @right(), @bottom()),
+    between(@left, cut.top, cut.left, cut.bottom()),
+    between(cut.right(), cut.top, @right(), cut.bottom()),
+  ]
+}
+
 // A length as SVG has it. It takes this many places to show 1 mm of the largest room.
 pub fn mm(length: F64) -> Text { length.to_fixed(6).without_trailing_zeros() }
 
