@@ -254,6 +254,33 @@ test "a doubled chair or seat pads leave every number of the wedding readable" {
   expect elements.all(one => one.group != "numbers" or one.number("font-size") >= 1.5)
 }
 
+test "a screen in the wedding plainly looks different once it's turned around" {
+  screen = "{wedding}furniture screen 3000x50\nplace screen at 7000,13500"
+  overlapping = each("", "place screen at 9000,13500\n")
+  one = svg.furniture_in(drawn("{screen}\n{overlapping}"))
+  other = svg.furniture_in(drawn("{screen} turn 180\n{overlapping}"))
+  thin = one.first_where(part => part.is_shape() and part.area().height < 1.0)
+  near = (thin else panic("it's drawn")).area().inset(-3.0)
+  [before, after] =
+    [one, other].map(all => all.filter(part => part.area().meets(near))) else panic("two drawings")
+
+  // In black and white, more than 4 square millimeters of the page change.
+  var changed = 0
+  for across in 0..200 {
+    for down in 0..30 {
+      (x, y) = (near.left + F64(across) / 5.0, near.top + F64(down) / 5.0)
+      if is_dark(before, x, y) != is_dark(after, x, y) { changed += 1 }
+    }
+  }
+
+  expect changed > 4 * 25
+}
+
+fn is_dark(furniture: [Element], x: F64, y: F64) -> Bool {
+  svg.topmost(furniture, x, y) is some(at)
+    and furniture[at].color_at(x, y) is some("#000" | "#c00000")
+}
+
 type Little = Int where 0 <= it <= 4
 
 test "each of the model's pieces is drawn once, to scale with y up, and red just if it overlaps" (

@@ -88,6 +88,31 @@ pub fn Element.line_areas(self) -> List<Area> {
   })
 }
 
+// The color that a shape or a mark puts at a point, if any.
+pub fn Element.color_at(self, x: F64, y: F64) -> Text? {
+  area = @area()
+  (across, down) = ((x - area.center_x()).abs(), (y - area.center_y()).abs())
+  outside = if @tag == "circle" {
+    across.hypot(down) - area.width / 2.0
+  } else {
+    max(across - area.width / 2.0, down - area.height / 2.0)
+  }
+
+  half_line = if @is_shape() { @number("stroke-width") / 2.0 } else { 0.0 }
+  if outside > half_line { return none }
+  @attributes[if @is_shape() and outside < -half_line { "fill" } else { "stroke" }]
+}
+
+// The shapes and marks, from the bottom up.
+pub fn furniture_in(elements: [Element]) -> List<Element> {
+  elements.filter(one => one.group == "pieces")
+}
+
+// The one that's seen at a point.
+pub fn topmost(furniture: [Element], x: F64, y: F64) -> Int? {
+  furniture.find_last_where(one => one.color_at(x, y) is not none)
+}
+
 pub fn Element.is_shape(self) -> Bool { @tag == "rect" or @tag == "circle" }
 
 // Whether it has any color but a gray.
