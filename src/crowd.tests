@@ -1,11 +1,12 @@
 // Generated rooms whose pieces are crowded around one spot, as their drawings show them.
 import random
 import ./drawing
+import ./overlap { Allowance }
 import ./paper { Area }
 import ./pieces { PlacedPiece }
 import ./room { Room }
 import ./source
-import ./svg { Element }
+import ./svg { Element, is_near }
 
 const sizes: List<Text> = [
   "450x450", "400x400", "440x460", "300x300", "900x450", "2400x750", "round 450", "round 400",
@@ -42,7 +43,11 @@ pub fn drawn(seed: Int) -> Crowd {
     text.add(lines)
   }
 
-  room = Room(source.parse(text), [0, 1_000_000][rng.below(2)])
+  of(text, [0, 1_000_000][rng.below(2)])
+}
+
+pub fn of(text: Str, allowance: Allowance) -> Crowd {
+  room = Room(source.parse(text), allowance)
   elements = svg.elements(drawing.encode(room))
   Crowd { areas: areas_of(room.pieces, elements), room, elements }
 }
@@ -84,4 +89,69 @@ pub fn Crowd.distance(self, at: Size, area: Area) -> F64 {
   across = max(box.left - area.right(), area.left - box.right())
   down = max(box.top - area.bottom(), area.top - box.bottom())
   max(max(across, 0.0).hypot(max(down, 0.0)) - radius, 0.0)
+}
+
+// Whether a reader who enlarges the page can see which way piece `at` faces, by an edge that's
+// thicker than its others or by an arrow.
+pub fn Crowd.shows_facing(self, at: Size) -> Bool {
+  (dx, dy) = [(0.0, -1.0), (-1.0, 0.0), (0.0, 1.0), (1.0, 0.0)][@room.pieces[at].pose.turns]
+  own = @areas[at]
+  furniture = svg.furniture_in(@elements).filter(one => one.area().meets(own.inset(-3.0)))
+  shape = furniture.first_where(one => one.tag == "rect" and is_same(one.area(), own))
+  line = (shape else panic("it's drawn")).number("stroke-width")
+  for index, mark in furniture {
+    if mark.is_arrow() {
+      [a, tip, b] = mark.corners() else panic("it's a triangle")
+      (x, y) = ((a.0 + b.0) / 2.0, (a.1 + b.1) / 2.0)
+      is_ours = svg.is_within(paper.centered(x, y, 0.0, 0.0), own)
+        and (tip.0 - x) * dx + (tip.1 - y) * dy > 0.9 * (tip.0 - x).hypot(tip.1 - y)
+      is_whole = not furniture[index + 1..].any(other => other.area().meets(mark.area()))
+      if is_ours and is_whole { return true }
+    } else if mark.tag == "line" {
+      thickness = mark.number("stroke-width")
+      (width, height) = if dx == 0.0 { (own.width, thickness) } else { (thickness, own.height) }
+      x = own.center_x() + dx * (own.width - width) / 2.0
+      y = own.center_y() + dy * (own.height - height) / 2.0
+      edge = paper.centered(x, y, width, height)
+      if is_same(mark.area(), edge) and thickness > 1.49 * line and is_seen(furniture, index, line) {
+        return true
+      }
+    }
+  }
+
+  false
+}
+
+fn is_same(one: Area, other: Area) -> Bool {
+  is_near(one.left, other.left)
+    and is_near(one.top, other.top)
+    and is_near(one.width, other.width)
+    and is_near(one.height, other.height)
+}
+
+// Whether somewhere along a thick edge, more of its thickness is uncovered than a plain line has.
+fn is_seen(furniture: [Element], index: Size, line: F64) -> Bool {
+  edge = furniture[index].area()
+  (length, thickness) = (max(edge.width, edge.height), min(edge.width, edge.height))
+  above = furniture[index..].filter(one => one.area().inset(-0.2).meets(edge))
+  steps = (4.0 * length / thickness).to_int_clamped(1, 100_000)
+  any step in 0..steps {
+    along = (F64(step) + 0.5) / F64(steps) * length
+    seen = List.filled_by(20, part => (F64(part) + 0.5) / 20.0 * thickness).count(depth => {
+      (x, y) = if edge.width > edge.height { (along, depth) } else { (depth, along) }
+      svg.topmost(above, edge.left + x, edge.top + y) == 0
+    })
+
+    F64(seen) / 20.0 * thickness > 1.25 * line
+  }
+}
+
+// Whether any mark that can be seen runs into the area.
+pub fn Crowd.is_marked(self, area: Area) -> Bool {
+  furniture = svg.furniture_in(@elements).filter(one => one.area().meets(area))
+  any index, mark in furniture {
+    not mark.is_shape() and not furniture[index + 1..].any(over => {
+      over.is_shape() and svg.is_within(area, over.area())
+    })
+  }
 }

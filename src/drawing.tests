@@ -138,6 +138,18 @@ test "in a room with no heap, no number covers another, and each is on or next t
   }
 }
 
+test "every rectangle shows which way it faces, however thin or covered, and no mark hides a number" (
+  seed: Int,
+) {
+  crowded = crowd.drawn(seed)
+  for at, placed in crowded.room.pieces {
+    if placed.piece.shape is :rectangle(_, _) { expect crowded.shows_facing(at) }
+  }
+
+  expect not numbers_in(crowded.elements).any(number => crowded.is_marked(number))
+  expect svg.furniture_in(crowded.elements).all(one => is_within(one.area(), paper.printable))
+}
+
 test "the grid's labels tell where a piece stands, at a spacing that suits the room" {
   size = each(1, 451, 7000, 19_000, 30_000, 400_000)
   (x, y) = each((0, 0), (-799_123, 799_999), (799_999, -799_123))

@@ -41,8 +41,20 @@ pub fn Element.number(self, name: Str) -> F64 {
   @attributes[name].to_float() else panic("it's a number")
 }
 
-// What a rectangle, a circle or a line along x or y covers.
+// An arrow is a triangle, whose second corner is its tip.
+pub fn Element.is_arrow(self) -> Bool { @tag == "polyline" }
+
+pub fn Element.corners(self) -> List<(F64, F64)> {
+  @attributes["points"].words().map(point => {
+    [x, y] = point.split(',').filter_map(word => word.to_float()) else panic("it's a point")
+    (x, y)
+  })
+}
+
+// What a rectangle, a circle or a line along x or y covers, or the box around an arrow.
 pub fn Element.area(self) -> Area {
+  if @is_arrow() { return bounds(@corners().map(((x, y)) => paper.centered(x, y, 0.0, 0.0))) }
+
   if @tag == "rect" {
     (width, height) = (@number("width"), @number("height"))
     return Area { left: @number("x"), top: @number("y"), width, height }
@@ -100,12 +112,18 @@ pub fn Element.color_at(self, x: F64, y: F64) -> Text? {
 
   half_line = if @is_shape() { @number("stroke-width") / 2.0 } else { 0.0 }
   if outside > half_line { return none }
+  if @is_arrow() {
+    [a, b, c] = @corners() else panic("it's a triangle")
+    sides = [(a, b), (b, c), (c, a)].map(((p, q)) => (q.0 - p.0) * (y - p.1) > (q.1 - p.1) * (x - p.0))
+    return if sides.all(side => side == sides[0]) { @attributes["fill"] } else { none }
+  }
+
   @attributes[if @is_shape() and outside < -half_line { "fill" } else { "stroke" }]
 }
 
 // The shapes and marks, from the bottom up.
 pub fn furniture_in(elements: [Element]) -> List<Element> {
-  elements.filter(one => one.group == "pieces")
+  elements.filter(one => one.group is "pieces" | "arrows")
 }
 
 // The one that's seen at a point.
