@@ -32,6 +32,7 @@
 18. Importing the same arrangement twice in a row places the same symbols both times, and the second
     import defines none.
 19. In a room with no heap, no number covers another. A heap is more than four pieces on one spot.
+20. The drawing shows which way every rectangle faces.
 
 ## Other rules
 - What a plan "really needs" is the furniture that's placed, at any depth, and not hidden. A placement
@@ -97,5 +98,9 @@
 - Where one piece's number would leave too little space for that of a piece beneath it, the two go in
   rows on the part that the pieces have in common. A number with no gap left on its piece goes next to it.
 - Pieces that only touch don't make a heap, and `--allow` has no bearing on what's one.
+- A rectangle has an arrow if no part of its thick edge can be seen that's half as thick again as its
+  outline. The arrow stands on the middle of that edge. To keep off another arrow or a small piece, it
+  moves along the edge, then back onto its piece, and then shrinks.
+- In a heap, every rectangle still has its edge or its arrow, but arrows and numbers may lie on them.
 - The key gives a row's numbers as a range, such as 4-203. A long description is wrapped and never cut.
   U+FFFE and U+FFFF, which SVG can't hold, are drawn as U+FFFD.

@@ -113,7 +113,9 @@ pub fn Crowd.shows_facing(self, at: Size) -> Bool {
       x = own.center_x() + dx * (own.width - width) / 2.0
       y = own.center_y() + dy * (own.height - height) / 2.0
       edge = paper.centered(x, y, width, height)
-      if is_same(mark.area(), edge) and thickness > 1.49 * line and is_seen(furniture, index, line) {
+      if is_same(mark.area(), edge)
+          and thickness > 1.49 * line
+          and is_seen(furniture, index, line) {
         return true
       }
     }
@@ -146,8 +148,9 @@ fn is_seen(furniture: [Element], index: Size, line: F64) -> Bool {
   }
 }
 
-// Whether any mark that can be seen runs into the area.
-pub fn Crowd.is_marked(self, area: Area) -> Bool {
+// Whether any mark that can be seen runs into a number. It may touch it, give or take the rounding.
+pub fn Crowd.is_marked(self, number: Area) -> Bool {
+  area = number.inset(1e-9)
   furniture = svg.furniture_in(@elements).filter(one => one.area().meets(area))
   any index, mark in furniture {
     not mark.is_shape() and not furniture[index + 1..].any(over => {

@@ -1,5 +1,6 @@
 // The drawing: an SVG file that prints on one landscape A4 page.
 import markup
+import ./arrows
 import ./figures
 import ./grid
 import ./key { Key }
@@ -36,10 +37,12 @@ fn contents(room: Room) -> Html {
   view = views[best]
   stacked = figures.of(room, view)
   shapes = stacked.map(figure => figure.svg())
+  pointers = arrows.of(stacked)
   Html.join([
     grid.svg(view),
     "<g id=\"pieces\">\n{shapes}</g>\n",
-    labels.svg(stacked, view.frame),
+    arrows.svg(pointers),
+    labels.svg(stacked, pointers.map(arrow => arrow.area), view.frame),
     legend.svg(layouts[best]),
   ])
 }

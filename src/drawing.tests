@@ -1,5 +1,5 @@
 import shlex
-import ./crowd
+import ./crowd { Crowd }
 import ./model
 import ./overlap
 import ./paper { Area }
@@ -121,10 +121,7 @@ test "a thin piece that's doubled still has both numbers alongside" {
   expect are_apart(numbers) and numbers.all(number => number.height > 1.4)
 }
 
-test "in a room with no heap, no number covers another, and each is on or next to its piece" (
-  seed: Int,
-) {
-  crowded = crowd.drawn(seed)
+fn expect_clear_numbers(crowded: Crowd) {
   numbers = numbers_in(crowded.elements)
   expect numbers.size == crowded.areas.size and are_apart(numbers)
   for at, number in numbers {
@@ -138,16 +135,70 @@ test "in a room with no heap, no number covers another, and each is on or next t
   }
 }
 
-test "every rectangle shows which way it faces, however thin or covered, and no mark hides a number" (
+test "in a room with no heap, no number covers another, and each is on or next to its piece" (
   seed: Int,
 ) {
-  crowded = crowd.drawn(seed)
+  expect_clear_numbers(crowd.drawn(seed))
+}
+
+test "the numbers of the smallest pieces in the largest room aren't rounded onto each other" {
+  expect_clear_numbers(
+    crowd.of(
+      """
+        furniture a 3x1 Z
+        furniture b 1x2 Z
+        furniture peg round 9 A
+        place a at 1,0 turn 270
+        place b at 2,1 turn 270
+        place b at 2,1 turn 180
+        place peg at 990000,990000
+        place peg at -990000,-990000
+        """,
+      0,
+    )
+  )
+}
+
+fn expect_clear_facings(crowded: Crowd) {
   for at, placed in crowded.room.pieces {
     if placed.piece.shape is :rectangle(_, _) { expect crowded.shows_facing(at) }
   }
 
   expect not numbers_in(crowded.elements).any(number => crowded.is_marked(number))
   expect svg.furniture_in(crowded.elements).all(one => is_within(one.area(), paper.printable))
+}
+
+test "every rectangle shows which way it faces, however thin or covered, and no mark hides a number" (
+  seed: Int,
+) {
+  expect_clear_facings(crowd.drawn(seed))
+}
+
+test "an arrow finds a gap along a thin piece that other arrows cross" {
+  expect_clear_facings(crowd.drawn(each(10_534, 8_388_660)))
+
+  // These face along their length.
+  spots = """
+    985,252/270 445,550/180 250,343/0 239,273/0 398,74/180 68,100/0 980,588/90 455,649/270
+    567,182/0 263,631/270 180,231/0 466,164/90 716,415/0 167,84/270 428,62/270 433,53/180
+    939,403/90 391,643/0 357,922/180 62,904/270 280,850/270 796,922/180 681,163/180 408,771/90
+    951,596/270 781,82/0 14,440/180 756,779/180
+    """
+  poles = spots.words().map(spot => "place pole at {spot.replace("/", " turn ")}\n")
+  pegs = "furniture peg round 9 A\nplace peg at 60000,60000\nplace peg at -60000,-60000"
+  expect_clear_facings(crowd.of("furniture pole 20x2153 Z\n{poles.join("")}{pegs}", 0))
+}
+
+test "only a rectangle whose thick edge can't be seen has an arrow" {
+  table = "furniture top 2400x750\nfurniture chair 450x450\nplace top\nplace top at 20000,0\n"
+  (pitch, arrows) = each((600, 0), (450, 1))
+  chairs = List.filled_by(6, at => "place chair at {pitch * at - 1125},510 turn 180\n").join("")
+  crowded = crowd.of("{table}{chairs}", 90)
+  expect crowded.elements.count(one => one.is_arrow()) == arrows
+  expect_clear_facings(crowded)
+
+  // The arrow of a table with chairs tucked all along it keeps off them.
+  expect crowded.elements.all(one => one.group != "numbers" or one.number("font-size") == 3.5)
 }
 
 test "the grid's labels tell where a piece stands, at a spacing that suits the room" {
@@ -202,7 +253,7 @@ test "the key has the count's rows as typed, with their numbers, and the hidden 
   expect key_texts(elements).join("|")
     == "1-3|3| \"Gold\"  &amp; café|450 x 450 mm|4|1|Cake & <gifts>|901 mm round"
       + "|Hidden layers, not counted: <rain>, band"
-      + "|A rectangle faces its thick edge.|Shaded pieces overlap."
+      + "|A rectangle faces its thick edge or arrow.|Shaded pieces overlap."
   expect elements
       .filter(one => one.attributes.get("font-weight") == "bold")
       .map(one => one.text)[..4]
@@ -249,7 +300,7 @@ test "every number of a wedding of 200 guests is in at least 7-point type, and a
   elements = drawn(wedding)
   expect key_texts(elements).join("|").contains("|4-203|200|Gold chair|")
   expect elements.all(one => one.group != "numbers" or one.number("font-size") >= 7.0 * 25.4 / 72.0)
-  expect are_apart(numbers_in(elements)) and not elements.any(one => one.is_red())
+  expect are_apart(numbers_in(elements)) and not elements.any(one => one.is_red() or one.is_arrow())
 }
 
 test "a doubled chair or seat pads leave every number of the wedding readable" {
@@ -260,10 +311,11 @@ test "a doubled chair or seat pads leave every number of the wedding readable" {
     ("{wedding}{pad}place pad at 17200,370", 230),
     ("{wedding.replace("symbol pair", pads)}{pad}", 421),
   )
-  elements = drawn(text, 75)
-  numbers = numbers_in(elements)
-  expect numbers.size == count and are_apart(numbers)
-  expect elements.all(one => one.group != "numbers" or one.number("font-size") >= 1.5)
+  crowded = crowd.of(text, 75)
+  expect crowded.areas.size == count
+  expect_clear_numbers(crowded)
+  expect_clear_facings(crowded)
+  expect crowded.elements.all(one => one.group != "numbers" or one.number("font-size") >= 1.5)
 }
 
 test "a screen in the wedding plainly looks different once it's turned around" {

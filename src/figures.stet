@@ -61,14 +61,35 @@ fn stacking(placed: PlacedPiece) -> (F64, (Int, Int), Int, Int) {
   (-size, (along_x, along_y), -placed.pose.y, placed.pose.x)
 }
 
-// Lines get thinner on a small figure, so that they don't fill it, but never too thin to print.
-fn Figure.line_width(self) -> F64 { (max(@area.width, @area.height) / 25.0).clamp(0.08, 0.2) }
+const most_on_one_spot = 4  // More pieces than this are a heap.
 
-fn Figure.shorter_side(self) -> F64 { min(@area.width, @area.height) }
+// Whether the figure's center is in a heap. Pieces that only touch there don't make one. `others`
+// has the position in `stacked` of each other figure that meets it.
+pub fn is_in_heap(figure: Figure, stacked: [Figure], others: [Size]) -> Bool {
+  own = figure.area
+  spot = paper.centered(own.center_x(), own.center_y(), own.width / 100.0, own.height / 100.0)
+  var depth = figure.numbers.size
+  for at in others {
+    if stacked[at].outline().holds(spot) { depth += stacked[at].numbers.size }
+    if depth > most_on_one_spot { return true }
+  }
+
+  false
+}
+
+// Lines get thinner on a small figure, so that they don't fill it, but never too thin to print.
+fn Figure.line_width(self) -> F64 { (@area.longer_side() / 25.0).clamp(0.08, 0.2) }
+
+pub fn Figure.stroke_width(self) -> F64 {
+  @line_width() * if @is_overlapping { 2.0 } else { 1.0 }
+}
+
+// The box around all that it covers, with its outline.
+pub fn Figure.painted(self) -> Area { @area.inset(-@stroke_width() / 2.0) }
 
 // The strip along the inside of an edge that marks it.
-fn Figure.mark(self, facing: Facing) -> Area {
-  thickness = min(1.0, @shorter_side() / 8.0)
+pub fn Figure.mark(self, facing: Facing) -> Area {
+  thickness = min(1.0, @area.shorter_side() / 8.0)
   match facing {
     :up => Area { ..@area, height: thickness }
     :left => Area { ..@area, width: thickness }
@@ -90,7 +111,7 @@ pub fn Figure.interior(self) -> Area {
     }
   }
 
-  margin = min(@line_width(), @shorter_side() / 8.0)
+  margin = min(@line_width(), @area.shorter_side() / 8.0)
   Area { left, top, width: right - left, height: bottom - top }.inset(margin)
 }
 
@@ -105,7 +126,7 @@ pub fn Figure.outline(self) -> Outline { Outline { area: @area, is_round: @is_ro
 pub fn Figure.svg(self) -> Html {
   // In black and white, an overlapping piece is the only thing that's shaded.
   (fill, stroke) = if @is_overlapping { ("#ff6060", "#c00000") } else { ("#fff", "#000") }
-  line = mm(@line_width() * if @is_overlapping { 2.0 } else { 1.0 })
+  line = mm(@stroke_width())
   area = @area
   shape: Html = if @is_round {
     """

@@ -84,7 +84,7 @@ fn notes_on(room: Room) -> List<Text> {
   if room.pieces.is_empty() { notes.push(sheet.nothing_needed) }
   if room.hidden_line is some(line) { notes.push(line) }
   if room.pieces.any(placed => placed.facing() is not none) {
-    notes.push("A rectangle faces its thick edge.")
+    notes.push("A rectangle faces its thick edge or arrow.")
   }
 
   if room.is_overlapping.has(true) { notes.push("Shaded pieces overlap.") }

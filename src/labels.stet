@@ -18,8 +18,6 @@ const largest_size = 3.5
 const readable_size = 2.0
 const unreadable_size = 1.2
 
-const most_on_one_spot = 4  // More pieces than this are a heap.
-
 // A figure's numbers, set in rows.
 data Block { numbers: [Int], columns: Int, digits: Int }
 
@@ -53,14 +51,16 @@ fn block_for(figure: Figure) -> Block {
 fn size_on(figure: Figure) -> F64 { min(block_for(figure).size_in(figure), largest_size) }
 
 // `stacked` has the figures from the bottom up.
-pub fn svg(stacked: [Figure], frame: Area) -> Html {
+pub fn svg(stacked: [Figure], arrows: [Area], frame: Area) -> Html {
   outlines = stacked.map(figure => figure.outline())
+  marks = arrows + stacked.flat_map(figure => figure.facings.map(facing => figure.mark(facing)))
   var taken = List<Area>(), lines = List<Html>()
   var is_numbered = List.filled(stacked.size, false)
   for at, figure in reverse stacked {
     if is_numbered[at] { continue }
     own = block_for(figure)
-    if size_on(figure) < unreadable_size and beside(outlines, at, own, taken, frame) is some(area) {
+    if size_on(figure) < unreadable_size
+        and beside(outlines, at, own, taken, marks, frame) is some(area) {
       taken.push(area)
       lines.push(own.svg(area))
       continue
@@ -68,11 +68,22 @@ pub fn svg(stacked: [Figure], frame: Area) -> Html {
 
     beneath = figures.meeting(outlines, 0, at, figure.area)
     above = figures.meeting(outlines, at + 1, outlines.size, figure.area)
-    is_heaped = is_in_heap(figure, stacked, beneath + above)
+    is_heaped = figures.is_in_heap(figure, stacked, beneath + above)
     host = if is_heaped { figure } else { shared_with(figure, stacked, beneath, edit is_numbered) }
     (block, size) = (block_for(host), size_on(host))
-    free = within(host, block, size, above.map(other => outlines[other]), taken)
-      else if is_heaped { none } else { squeezed(host, block, size, taken) }
+    var obstacles = taken.filter(area => area.meets(host.area))
+    if not is_heaped {
+      obstacles.append(marks_on(host.area, arrows, stacked, above))
+    }
+
+    free = within(host, block, size, above.map(other => outlines[other]), obstacles)
+      else if is_heaped {
+        none
+      } else {
+        block.squeezed(host.core(), size, obstacles)
+          else block.near(host, size, copy taken + copy marks)
+      }
+
     if free is some(area) { taken.push(area) }
 
     // In a heap it would take too long to search on, so the number goes on top of the others.
@@ -82,17 +93,14 @@ pub fn svg(stacked: [Figure], frame: Area) -> Html {
   "<g id=\"numbers\" font-family=\"Verdana, 'DejaVu Sans', sans-serif\">\n{lines}</g>\n"
 }
 
-// Whether the figure's center is in a heap. Pieces that only touch there don't make one.
-fn is_in_heap(figure: Figure, stacked: [Figure], others: [Size]) -> Bool {
-  own = figure.area
-  spot = paper.centered(own.center_x(), own.center_y(), own.width / 100.0, own.height / 100.0)
-  var depth = figure.numbers.size
-  for at in others {
-    if stacked[at].outline().holds(spot) { depth += stacked[at].numbers.size }
-    if depth > most_on_one_spot { return true }
+// The marks that can be seen on a figure's area. It hides the thick edges of those beneath it.
+fn marks_on(area: Area, arrows: [Area], stacked: [Figure], above: [Size]) -> List<Area> {
+  var marks = arrows.filter(arrow => arrow.meets(area))
+  for at in above {
+    for facing in stacked[at].facings { marks.push(stacked[at].mark(facing)) }
   }
 
-  false
+  marks
 }
 
 // A figure's number can leave too little space for that of one beneath it, as a seat pad's does for
@@ -133,20 +141,19 @@ fn shared_with(
 const shifts = [0.0, -0.5, 0.5, -0.9, 0.9]
 
 // A place on the figure, near its center. It keeps off the figures above if it can still be read
-// there, and otherwise at least off their numbers.
-fn within(figure: Figure, block: Block, size: F64, covers: [Outline], taken: [Area]) -> Area? {
-  numbers = taken.filter(area => area.meets(figure.area))
+// there, and otherwise at least off their numbers and marks.
+fn within(figure: Figure, block: Block, size: F64, covers: [Outline], obstacles: [Area]) -> Area? {
   sizes = [size, 0.75 * size, 0.5 * size, 0.35 * size]
   for smaller in sizes.filter(one => one >= min(size, readable_size)) {
     spot = spot_on(figure, block, smaller, area => {
-      not covers.any(other => other.meets(area)) and not numbers.any(other => other.meets(area))
+      not covers.any(other => other.meets(area)) and not obstacles.any(other => other.meets(area))
     })
 
     if spot is some(area) { return area }
   }
 
   for smaller in sizes {
-    spot = spot_on(figure, block, smaller, area => not numbers.any(other => other.meets(area)))
+    spot = spot_on(figure, block, smaller, area => not obstacles.any(other => other.meets(area)))
     if spot is some(area) { return area }
   }
 
@@ -168,17 +175,20 @@ fn spot_on(figure: Figure, block: Block, size: F64, is_free: fn(Area) -> Bool) -
   none
 }
 
-// The last resort: the largest gap between the obstacles, in a font that may be far smaller. If the
-// figure has no such gap, the search spreads out from it until there is one.
-fn squeezed(figure: Figure, block: Block, size: F64, obstacles: [Area]) -> Area {
-  var reach = 0.0
-  loop {
-    if block.largest_gap(figure.core().inset(-reach), obstacles, size / 20.0) is some(gap) {
-      // It doesn't fill the gap, or it would run into the next number.
-      return block.area_at(gap, min(0.8 * block.size_for(gap), size))
-    }
+// A place in the largest gap between the obstacles, in a font that may be far smaller than `size`.
+fn Block.squeezed(self, space: Area, size: F64, obstacles: [Area]) -> Area? {
+  gap = try @largest_gap(space, obstacles, size / 20.0)
 
-    reach = max(2.0 * reach, size / 4.0)
+  // It doesn't fill the gap, or it would run into the next number.
+  @area_at(gap, min(0.8 * @size_for(gap), size))
+}
+
+// The last resort, for a figure that has no gap: the search spreads out until there's one.
+fn Block.near(self, figure: Figure, size: F64, obstacles: [Area]) -> Area {
+  var reach = size / 4.0
+  loop {
+    if @squeezed(figure.core().inset(-reach), size, obstacles) is some(area) { return area }
+    reach *= 2.0
   }
 }
 
@@ -199,7 +209,14 @@ fn Block.largest_gap(self, space: Area, obstacles: [Area], least: F64) -> Area? 
 
 // A place next to a figure that's too small for its number, where no other figure is as close, but
 // for those on the same spot.
-fn beside(stacked: [Outline], at: Size, block: Block, taken: [Area], frame: Area) -> Area? {
+fn beside(
+  stacked: [Outline],
+  at: Size,
+  block: Block,
+  taken: [Area],
+  marks: [Area],
+  frame: Area,
+) -> Area? {
   gap = 0.3
   own = stacked[at].area
   center = paper.centered(own.center_x(), own.center_y(), 0.0, 0.0)
@@ -211,6 +228,7 @@ fn beside(stacked: [Outline], at: Size, block: Block, taken: [Area], frame: Area
     is_in_the_way = stacked[at + 1..].any(other => crowds(other, area, around, center))
       or stacked[..at].any(other => crowds(other, area, around, center) and not other.holds(own))
       or taken.any(other => other.meets(around))
+      or marks.any(mark => mark.meets(area))
     if frame.holds(area) and not is_in_the_way { return area }
   }
 

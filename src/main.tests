@@ -1120,7 +1120,7 @@ test "a wing that's imported twice keeps its symbols apart, so a swap finds both
   })
 }
 
-test "a hall with a doubled chair and a seat pad has six readable numbers" with scenarios {
+test "a hall has six readable numbers, and screens that visibly face opposite ways" with scenarios {
   files: [(Str, [u8])] = [("hall", file_built_from(white_hall))]
   scenarios.run(main, autostart: false, files: files, () => {
     expect run_command("draw hall -o hall.svg") == CommandResult {
@@ -1144,5 +1144,11 @@ test "a hall with a doubled chair and a seat pad has six readable numbers" with 
     expect numbers.all(one => {
       numbers.count(other => other.number_area().meets(one.number_area())) == 1
     })
+
+    // The page's y runs down.
+    large = elements.filter(one => one.is_arrow() and one.area().width > 3.0)
+    rises =
+      large.sorted_by(one => one.area().left).map(one => one.corners()[0].1 - one.corners()[1].1)
+    expect rises is [first, second] and first > 1.5 and second < -1.5
   })
 }

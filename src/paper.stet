@@ -10,6 +10,8 @@ pub fn Area.right(self) -> F64 { @left + @width }
 pub fn Area.bottom(self) -> F64 { @top + @height }
 pub fn Area.center_x(self) -> F64 { @left + @width / 2.0 }
 pub fn Area.center_y(self) -> F64 { @top + @height / 2.0 }
+pub fn Area.shorter_side(self) -> F64 { min(@width, @height) }
+pub fn Area.longer_side(self) -> F64 { max(@width, @height) }
 
 pub fn centered(x: F64, y: F64, width: F64, height: F64) -> Area {
   Area { left: x - width / 2.0, top: y - height / 2.0, width, height }
@@ -17,6 +19,10 @@ pub fn centered(x: F64, y: F64, width: F64, height: F64) -> Area {
 
 pub fn Area.inset(self, margin: F64) -> Area {
   centered(@center_x(), @center_y(), @width - 2.0 * margin, @height - 2.0 * margin)
+}
+
+pub fn Area.moved(self, across: F64, down: F64) -> Area {
+  Area { ..self, left: @left + across, top: @top + down }
 }
 
 pub fn Area.meets(self, other: Area) -> Bool {
@@ -43,6 +49,12 @@ pub fn Area.common(self, other: Area) -> Area {
   between(left, top, min(@right(), other.right()), min(@bottom(), other.bottom()))
 }
 
+// The smallest area that holds both.
+pub fn Area.joined(self, other: Area) -> Area {
+  (left, top) = (min(@left, other.left), min(@top, other.top))
+  between(left, top, max(@right(), other.right()), max(@bottom(), other.bottom()))
+}
+
 // What's above, below, left and right of a hole that meets it. Some of those may be empty.
 pub fn Area.without(self, hole: Area) -> [Area; 4] {
   cut = @common(hole)
@@ -54,8 +66,9 @@ pub fn Area.without(self, hole: Area) -> [Area; 4] {
   ]
 }
 
-// A length as SVG has it. It takes this many places to show 1 mm of the largest room.
-pub fn mm(length: F64) -> Text { length.to_fixed(6).without_trailing_zeros() }
+// A length as SVG has it. It takes this many places to keep the numbers and arrows apart on pieces
+// of 1 mm in the largest room.
+pub fn mm(length: F64) -> Text { length.to_fixed(9).without_trailing_zeros() }
 
 // Shows the floor in a frame. `scale` is the paper that 1 mm of floor takes, and the point (x, y)
 // of the floor is at the frame's center.

@@ -53,7 +53,9 @@ pub fn Element.corners(self) -> List<(F64, F64)> {
 
 // What a rectangle, a circle or a line along x or y covers, or the box around an arrow.
 pub fn Element.area(self) -> Area {
-  if @is_arrow() { return bounds(@corners().map(((x, y)) => paper.centered(x, y, 0.0, 0.0))) }
+  if @is_arrow() {
+    return bounds(@corners().map(((x, y)) => paper.centered(x, y, 0.0, 0.0)))
+  }
 
   if @tag == "rect" {
     (width, height) = (@number("width"), @number("height"))
@@ -114,7 +116,8 @@ pub fn Element.color_at(self, x: F64, y: F64) -> Text? {
   if outside > half_line { return none }
   if @is_arrow() {
     [a, b, c] = @corners() else panic("it's a triangle")
-    sides = [(a, b), (b, c), (c, a)].map(((p, q)) => (q.0 - p.0) * (y - p.1) > (q.1 - p.1) * (x - p.0))
+    sides =
+      [(a, b), (b, c), (c, a)].map(((p, q)) => (q.0 - p.0) * (y - p.1) > (q.1 - p.1) * (x - p.0))
     return if sides.all(side => side == sides[0]) { @attributes["fill"] } else { none }
   }
 
