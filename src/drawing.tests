@@ -305,10 +305,11 @@ test "every number of a wedding of 200 guests is in at least 7-point type, and a
 
 test "a doubled chair or seat pads leave every number of the wedding readable" {
   pad = "furniture pad 400x400 'Seat pad'\n"
-  pads = "symbol pair\nplace pad at -300,-1130\nplace pad at 300,-1130"
+  turn = each(0, 90, 180)
+  pads = "symbol pair\nplace pad at -300,-1130 turn {turn}\nplace pad at 300,-1130 turn {turn}"
   (text, count) = each(
-    ("{wedding}place chair at 17210,370", 230),
-    ("{wedding}{pad}place pad at 17200,370", 230),
+    ("{wedding}place chair at 17210,370 turn {turn}", 230),
+    ("{wedding}{pad}place pad at 17200,370 turn {turn}", 230),
     ("{wedding.replace("symbol pair", pads)}{pad}", 421),
   )
   crowded = crowd.of(text, 75)

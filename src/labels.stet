@@ -113,7 +113,7 @@ fn shared_with(
   edit is_numbered: List<Bool>,
 ) -> Figure {
   var host = figure, common = figure.core()
-  var number = block_for(host).area_at(common, size_on(host))
+  var number = claimed_on(host)
   for at in reverse beneath {
     other = stacked[at]
     if not other.area.meets(number) or is_numbered[at] { continue }
@@ -130,11 +130,18 @@ fn shared_with(
     if alone >= min(size_on(other), readable_size) or alone >= size_on(joined) { continue }
     is_numbered[at] = true
     common = joined.area
-    number = block_for(joined).area_at(common, size_on(joined))
+    number = claimed_on(joined)
     host = joined
   }
 
   host
+}
+
+// What a figure's numbers take up at its center, with enough space around them that another number
+// wouldn't be read as more of their digits.
+fn claimed_on(figure: Figure) -> Area {
+  size = size_on(figure)
+  block_for(figure).area_at(figure.interior(), size).inset(-space_width * size / 2.0)
 }
 
 // How far a number may move from its figure's center toward an edge.

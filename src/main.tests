@@ -1140,9 +1140,9 @@ test "a hall has six readable numbers, and screens that visibly face opposite wa
 
     elements = svg.elements(read_file_bytes("hall.svg") else panic("it's been drawn"))
     numbers = elements.filter(one => one.group == "numbers")
-    expect numbers.size == 6 and numbers.all(one => one.number("font-size") >= 1.5)
+    expect numbers.size == 6 and numbers.all(one => one.number("font-size") >= 2.0)
     expect numbers.all(one => {
-      numbers.count(other => other.number_area().meets(one.number_area())) == 1
+      numbers.count(other => other.number_area().meets(one.number_area().inset(-0.3))) == 1
     })
 
     // The page's y runs down.
