@@ -27,6 +27,17 @@ square 'round 900' 1 | draw --allow 900
 square 450x450 0 | draw
 [ "$(tail -n 1 list | tr -cd , | wc -c)" -eq 9999 ]
 
+# These have no heap, so there's a full search for each number and arrow: chairs four deep, screens
+# that cross on a floor, and the smallest pieces side by side in the largest room.
+square 450x450 225 | draw
+awk 'BEGIN {
+  print "furniture a 100000x10\nfurniture b 100000x100000\nplace b at 50000,50000\nplace a"
+  for (i = 1; i < 5000; i++) printf "place a at 50000,%d\nplace a at %d,50000 turn 90\n", 20 * i, 20 * i
+}' | draw
+[ "$(grep -c '^<polyline' plan.svg)" -ge 9999 ]
+{ square 1x1 1 | sed '$d'; echo 'place a at 999000,999000'; } | draw
+[ "$(grep -c '^<polyline' plan.svg)" = 10000 ]
+
 # Each piece has a row of the key, and lies beneath all the smaller ones.
 awk 'BEGIN {
   for (i = 1; i <= 10000; i++) printf "furniture f%d %dx%d\nplace f%d\n", i, 200 * i, 200 * i, i
