@@ -1,10 +1,7 @@
 # Notes
 
 ## Open questions about the spec
-- Should `swap` do anything when NEW contains OLD, as when each `chair` is to become a `pair` of
-  chairs? The ticket swaps OLD wherever it's placed, which would make NEW contain itself, against rule
-  5. So that swap is refused with exit code 1, even if NEW is never placed or OLD is hidden in it. The
-  other choice is to leave the placements inside NEW alone, but then some of OLD would stay in the count.
+None.
 
 ## Rules that must always hold
 1. The crew's count is exactly the furniture that stands on the floor: nothing hidden, nothing that's
@@ -60,6 +57,7 @@
   parts take its place in the list, so the numbers of later placements change.
 - A single piece of furniture can't be broken up.
 - A symbol that contains itself is rejected even if it's never placed, or is on a hidden layer.
+- A swap is refused when NEW contains OLD, even if NEW is never placed or OLD is hidden in it.
 - A swap also changes the symbols that are only defined, so a placement of OLD in one of those is
   something to swap.
 - `show` lists each symbol after those that it's made of, so a swap can change the order of the

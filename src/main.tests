@@ -1152,3 +1152,13 @@ test "a hall has six readable numbers, and screens that visibly face opposite wa
     expect rises is [first, second] and first > 1.5 and second < -1.5
   })
 }
+
+test "furniture overlaps a marquee, but not in a copy that hides it" with scenarios {
+  text = "{hall}\nlayer marquee\nplace tent on marquee"
+  files: [(Str, [u8])] = [("party", file_built_from(text))]
+  scenarios.run(main, autostart: false, files: files, () => {
+    expect run_command("layers party --hide marquee -o copy").exit_code == 0
+    expect run_command("draw copy -o copy.svg").stdout.ends_with("not counted: marquee, rain\n")
+    expect run_command("draw party -o party.svg").stdout.ends_with("Overlapping pieces: 1, 2, 3\n")
+  })
+}
