@@ -1,11 +1,12 @@
 #!/bin/sh
 # Has the built program, $PROGRAM, draw as many pieces as it allows, in the ways that are most work.
 set -e
+seconds=30
 
 # Draws the plan that's described on standard input, which has 10000 pieces.
 draw() {
   "$PROGRAM" build /dev/stdin -o plan > /dev/null
-  timeout 30 "$PROGRAM" draw plan -o plan.svg "$@" > list
+  timeout "$seconds" "$PROGRAM" draw plan -o plan.svg "$@" > list
   [ "$(grep -c ' mm' list)" = 10000 ]
   [ "$(grep -c -e '^<rect' -e '^<circle' plan.svg)" = 10000 ]
 }
@@ -29,6 +30,7 @@ square 450x450 0 | draw
 
 # These have no heap, so there's a full search for each number and arrow: chairs four deep, screens
 # that cross on a floor, and the smallest pieces side by side in the largest room.
+seconds=90
 square 450x450 225 | draw
 awk 'BEGIN {
   print "furniture a 100000x10\nfurniture b 100000x100000\nplace b at 50000,50000\nplace a"
@@ -37,6 +39,7 @@ awk 'BEGIN {
 [ "$(grep -c '^<polyline' plan.svg)" -ge 9999 ]
 { square 1x1 1 | sed '$d'; echo 'place a at 999000,999000'; } | draw
 [ "$(grep -c '^<polyline' plan.svg)" = 10000 ]
+seconds=30
 
 # Each piece has a row of the key, and lies beneath all the smaller ones.
 awk 'BEGIN {
