@@ -1,9 +1,11 @@
 // Imports an arrangement from another plan.
+part lemmas/merge
+
 import ./contents { are_same }
 import ./copying { is_faithful }
 import ./geometry { Pose }
 import ./layout { Search, found_among, found_on_floor, is_visible, needed, origin, search_for }
-import ./matching
+import ./matching { is_best_match, rank }
 import ./nesting
 import ./plan { Name, Piece, Placement, Plan, Symbol, Visibility, has_distinct_names, is_ordered }
 
@@ -60,6 +62,17 @@ pub fn merge(floor: Plan, other: Plan, request: Request) -> Merged {
     )
   }
 
+  // Of several matches, the best is the one that's placed.
+  claim if succeeds {
+    places_the_chosen(
+      floor.symbols,
+      other,
+      request.symbol,
+      result.floor.symbols,
+      result.floor.placements[floor.placements.size..],
+    )
+  }
+
   // A true match does merge: no symbol is added that matches one that was there.
   claim if succeeds { adds_no_match(floor.symbols, result.floor.symbols) }
 
@@ -96,9 +109,8 @@ pub fn merge(floor: Plan, other: Plan, request: Request) -> Merged {
         == needed(floor, piece) + requested(other, request, joint_search(floor, other, piece))
     }
   } by {
-    joint = joint_search(floor, other, piece)
-    layout.other_layers_are_ignored(result.floor, search_for(result.floor, piece), joint)
-    layout.other_layers_are_ignored(floor, search_for(floor, piece), joint)
+    has_joint_settings(result.floor, floor, other, piece)
+    has_joint_settings(floor, floor, other, piece)
   }
 
   for name in request.layers {
@@ -171,6 +183,41 @@ pub spec fn keeps_contents(
   }
 }
 
+pub spec fn places_the_chosen(
+  before: [Symbol],
+  other: Plan,
+  asked: Name?,
+  after: [Symbol],
+  added: [Placement],
+) -> Bool {
+  if asked is some(name) {
+    added.size == 1 and every id, symbol in other.symbols {
+      if symbol.name == name { is_chosen(before, after, other.symbols, id, added[0].symbol) }
+    }
+  } else {
+    added.size == other.placements.size and every i, placement in other.placements {
+      is_chosen(before, after, other.symbols, placement.symbol, added[i].symbol)
+    }
+  }
+}
+
+// Their symbol `id` becomes its best match among those that were there. If it has none, it becomes
+// a new symbol, which is the only new one that's named after it.
+pub spec fn is_chosen(
+  before: [Symbol],
+  after: [Symbol],
+  theirs: [Symbol],
+  id: Int,
+  chosen: Size,
+) -> Bool {
+  if chosen < before.size { return is_best_match(before, theirs, id, chosen) }
+  is_best_match(before, theirs, id, none)
+    and chosen < after.size
+    and every each in before.size..after.size {
+      (rank(after[each].name, theirs, id) < 2) == (each == chosen)
+    }
+}
+
 pub spec fn adds_no_match(before: [Symbol], after: [Symbol]) -> Bool {
   every added in before.size..after.size {
     every id in 0..before.size { not are_same(after, added, before, id) }
@@ -200,6 +247,35 @@ pub proof fn adds_up_the_counts(floor: Plan, other: Plan, pose: Pose, piece: Pie
   layout.placements_anywhere(other.symbols, other.placements, pose.frame(), origin(), joint)
 }
 
+// Importing the same arrangement twice in a row places the same symbols both times, even if the
+// second is put somewhere else.
+pub proof fn places_the_same_again(floor: Plan, other: Plan, request: Request, again: Request) {
+  require again.symbol == request.symbol
+  claim if merge(floor, other, request) returns once
+      and merge(once.floor, other, again) returns twice {
+    place_the_same(
+      once.floor.placements[floor.placements.size..],
+      twice.floor.placements[once.floor.placements.size..],
+    )
+  }
+
+  if merge(floor, other, request) returns once and merge(once.floor, other, again) returns twice {
+    all_chosen_again(
+      floor.symbols,
+      once.floor.symbols,
+      twice.floor.symbols,
+      other,
+      request.symbol,
+      once.floor.placements[floor.placements.size..],
+      twice.floor.placements[once.floor.placements.size..],
+    )
+  }
+}
+
+pub spec fn place_the_same(first: [Placement], second: [Placement]) -> Bool {
+  first.size == second.size and every i, placement in first { second[i].symbol == placement.symbol }
+}
+
 fn arrangement(other: Plan, symbol: Name?) -> List<Placement> {
   name = symbol else return other.placements
   id = other.symbols.find_where(each => each.name == name) else fail NoSuchSymbol { name }
@@ -213,12 +289,14 @@ fn add_symbols(
   is_used: [Bool],
   edit notes: List<Text>,
 ) -> List<Size?> {
-  proved require is_ordered(symbols), has_distinct_names(symbols), is_ordered(theirs)
+  proved require is_ordered(symbols), has_distinct_names(symbols)
+  proved require is_ordered(theirs), has_distinct_names(theirs)
   proved require is_used.size == theirs.size, copying.parts_are_flagged(theirs, is_used, 0)
   claim is_ordered(symbols) and has_distinct_names(symbols) and (old symbols).is_prefix_of(symbols)
   claim is_faithful(theirs, result, symbols)
   claim adds_no_match(old symbols, symbols)
   claim copying.have_new_ids(is_used, result, theirs.size)
+  claim are_chosen(old symbols, symbols, theirs, result, theirs.size)
   claim never panics except [free_name]
   claim every layers: Map<Name, Visibility> {
     if plan.parts_only_on(old symbols, layers) and copying.used_only_on(theirs, is_used, layers) {
@@ -232,8 +310,14 @@ fn add_symbols(
   for id, symbol in theirs {
     invariant every each in symbols { taken.has(each.name) }
     invariant copying.have_new_ids(is_used, new_ids, id)
+    invariant are_chosen(old symbols, symbols, theirs, new_ids, id)
+    invariant are_not_named_after(symbols, (old symbols).size, theirs, id)
+    invariant every later in id..theirs.size {
+      if new_ids[later] is some(found) { found < (old symbols).size }
+    }
+
     invariant new_ids.size == theirs.size and every later in id..theirs.size {
-      matching.is_best_match(old symbols, theirs, later, new_ids[later])
+      is_best_match(old symbols, theirs, later, new_ids[later])
     }
 
     invariant every layers: Map<Name, Visibility> {
@@ -252,8 +336,10 @@ fn add_symbols(
     if name != symbol.name { notes.push("renamed '{symbol.name}' to '{name}'") }
     taken.add(name)
     spec before = symbols
+    spec earlier_ids = new_ids
     copying.copy_symbol(theirs, id, name, edit symbols, edit new_ids)
     proof one_more_without_match(old symbols, before, symbols, theirs, id)
+    proof one_more_chosen(old symbols, before, symbols, theirs, id, earlier_ids, new_ids)
   }
 
   new_ids
@@ -267,7 +353,7 @@ proof fn one_more_without_match(
   id: Int,
 ) {
   require adds_no_match(ours, before), before.is_prefix_of(after), after.size == before.size + 1
-  require are_same(theirs, id, after, before.size), matching.is_best_match(ours, theirs, id, none)
+  require are_same(theirs, id, after, before.size), is_best_match(ours, theirs, id, none)
   claim adds_no_match(ours, after)
 
   prove every added in ours.size..after.size {
@@ -284,11 +370,16 @@ proof fn one_more_without_match(
 fn free_name(name: Name, taken: Set<Name>, their_names: Set<Name>) -> Name {
   claim not taken.has(result)
   claim taken.has(name) or result == name
+  claim result == name or (matching.is_numbered(result, name) and not their_names.has(result))
 
   if not taken.has(name) { return name }
   var number = 2
   loop {
+    invariant number >= 2
+
     numbered: Name = "{name}-{number}"
+    spec suffix = matching.Suffix { number }
+    prove numbered.bytes == name.bytes + ['-'] + decimal(suffix.number)
     if not taken.has(numbered) and not their_names.has(numbered) { return numbered }
     number += 1
   }

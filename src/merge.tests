@@ -45,6 +45,21 @@ test "a new name is one that neither plan has" {
   expect names_in(merge(ours, theirs, Request {}).floor) == ["c", "c-2", "c-4", "c-3"]
 }
 
+const gold_seats = "furniture guest 1x1 Gold\nfurniture vip 1x1 Gold\nplace guest\nplace vip\n"
+
+test "a new group's part is the symbol that an earlier import renamed" {
+  theirs = source.parse("{gold_seats}symbol dais\nplace vip\nend")
+  once = merge(source.parse("furniture guest 1x1\nfurniture vip 1x1"), theirs, Request {}).floor
+  symbols = merge(once, theirs, Request { symbol: "dais" }).floor.symbols
+  expect symbols[4].body.parts().map(part => symbols[part.symbol].name) == ["vip-2"]
+}
+
+test "two symbols of one file can both merge with one of ours" {
+  merged = merge(source.parse("furniture chair 1x1 Gold"), source.parse(gold_seats), Request {})
+  expect merged.notes
+    == ["merged 'guest' with the matching 'chair'", "merged 'vip' with the matching 'chair'"]
+}
+
 test "one symbol can be placed, and brings only what it needs" {
   request = Request { symbol: "table", pose: Pose { x: 5, turns: 1 }, layers: ["late"] }
   expect merge(source.parse("layer late"), banquet("1x1"), request).floor == source.parse("""
