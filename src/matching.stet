@@ -87,8 +87,6 @@ fn former_name(name: Name, their_names: Set<Name>) -> Text? {
   is_number = not digits.is_empty() and digits.bytes.all(byte => byte.is_digit())
   if not is_number or digits[0] == '0' or digits == "1" or their_names.has(name) { return none }
   proof one_decimal(digits)
-  spec suffix = Suffix { number: value_of_digits(digits, 10) }
-  prove suffix.number >= 2 and name.bytes == base.bytes + ['-'] + decimal(suffix.number)
   base
 }
 

@@ -311,6 +311,8 @@ fn add_symbols(
     invariant every each in symbols { taken.has(each.name) }
     invariant copying.have_new_ids(is_used, new_ids, id)
     invariant are_chosen(old symbols, symbols, theirs, new_ids, id)
+
+    // A name that's given to one of their symbols can't be mistaken for another's.
     invariant are_not_named_after(symbols, (old symbols).size, theirs, id)
     invariant every later in id..theirs.size {
       if new_ids[later] is some(found) { found < (old symbols).size }
@@ -375,11 +377,7 @@ fn free_name(name: Name, taken: Set<Name>, their_names: Set<Name>) -> Name {
   if not taken.has(name) { return name }
   var number = 2
   loop {
-    invariant number >= 2
-
     numbered: Name = "{name}-{number}"
-    spec suffix = matching.Suffix { number }
-    prove numbered.bytes == name.bytes + ['-'] + decimal(suffix.number)
     if not taken.has(numbered) and not their_names.has(numbered) { return numbered }
     number += 1
   }

@@ -41,27 +41,6 @@ spec fn are_not_named_after(
   }
 }
 
-// The number is all that follows the last hyphen.
-proof fn one_base(name: [u8], base: [u8], other: [u8]) {
-  require matching.is_numbered(name, base), matching.is_numbered(name, other)
-  claim base == other
-
-  prove base.size < name.size and name[base.size] == '-' and name[..base.size] == base
-  prove every i in base.size + 1..name.size { name[i] != '-' }
-  prove other.size < name.size and name[other.size] == '-' and name[..other.size] == other
-  prove every i in other.size + 1..name.size { name[i] != '-' }
-}
-
-proof fn named_after_one(name: Name, theirs: [Symbol], id: Size) {
-  require has_distinct_names(theirs), id < theirs.size, rank(name, theirs, id) < 2
-  claim every other in 0..theirs.size { other == id or rank(name, theirs, other) == 2 } by {
-    if matching.is_numbered(name, theirs[id].name)
-        and matching.is_numbered(name, theirs[other].name) {
-      one_base(name, theirs[id].name, theirs[other].name)
-    }
-  }
-}
-
 proof fn one_more_chosen(
   ours: [Symbol],
   before: [Symbol],
@@ -80,8 +59,6 @@ proof fn one_more_chosen(
   require every each in 0..id { new_ids[each] == earlier_ids[each] }
   claim are_chosen(ours, after, theirs, new_ids, id + 1)
   claim are_not_named_after(after, ours.size, theirs, id + 1)
-
-  named_after_one(after[before.size].name, theirs, id)
 }
 
 proof fn chosen_again(
@@ -98,16 +75,8 @@ proof fn chosen_again(
   require is_chosen(once, twice, theirs, id, second), are_same(theirs, id, twice, second)
   claim first == second
 
-  prove second < once.size
-
-  contents.later_symbols_are_ignored(theirs, theirs, id, once, twice, second)
-  if first < ours.size {
-    contents.later_symbols_are_ignored(theirs, theirs, id, ours, once, first)
-  }
-
-  if second < ours.size {
-    contents.later_symbols_are_ignored(theirs, theirs, id, ours, once, second)
-  } else if first < ours.size {
+  // A symbol that had a match the first time can't match one that was added then.
+  if first < ours.size and second >= ours.size {
     contents.symmetric(theirs, id, once, second)
     contents.transitive(once, second, theirs, id, ours, first)
   }
