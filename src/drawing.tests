@@ -121,6 +121,15 @@ test "a thin piece that's doubled still has both numbers alongside" {
   expect are_apart(numbers) and numbers.all(number => number.height > 1.4)
 }
 
+test "a screen in a row has its number next to its arrow, if only its front is free" {
+  row = "symbol row\nplace a at -3000,0\nplace a\nplace a at 3000,0\nplace stage at 0,-1025\nend"
+  text = "furniture a 3000x50\nfurniture stage 24000x2000\n{row}\nplace row turn {each(0, 90)}"
+  crowded = crowd.of(text, 0)
+  expect_clear_numbers(crowded)
+  expect_clear_facings(crowded)
+  expect numbers_in(crowded.elements).all(number => number.height > 1.4)
+}
+
 fn expect_clear_numbers(crowded: Crowd) {
   numbers = numbers_in(crowded.elements)
   expect numbers.size == crowded.areas.size and are_apart(numbers)

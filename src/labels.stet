@@ -229,7 +229,17 @@ fn beside(
   center = paper.centered(own.center_x(), own.center_y(), 0.0, 0.0)
   (width, height) = (block.width() * readable_size, block.height() * readable_size)
   (across, down) = ((own.width + width) / 2.0 + gap, (own.height + height) / 2.0 + gap)
-  for (x, y) in [(0.0, -down), (across, 0.0), (0.0, down), (-across, 0.0)] {
+  middles = [(0.0, -down), (across, 0.0), (0.0, down), (-across, 0.0)]
+
+  // An arrow may have the middle of a long side.
+  (aside_x, aside_y) = (own.width / 3.0, own.height / 3.0)
+  off_middle = if own.width > own.height {
+    [(aside_x, -down), (aside_x, down)]
+  } else {
+    [(across, aside_y), (-across, aside_y)]
+  }
+
+  for (x, y) in middles[..] + off_middle[..] {
     area = paper.centered(own.center_x() + x, own.center_y() + y, width, height)
     around = area.inset(-2.0 * gap)
     is_in_the_way = stacked[at + 1..].any(other => crowds(other, area, around, center))
