@@ -63,17 +63,17 @@ pub fn find(placed: [PlacedPiece], allowance: Allowance) -> List<Bool> {
   claim result.size == placed.size
   claim every at in 0..placed.size { result[at] == overlaps_any(placed, at, allowance) }
 
-  outlines = placed.map(one => outline_of(one))
-  proof outlines_tell(placed, outlines, allowance)
-  List.filled_by(outlines.size, at => overlaps_another(outlines, at, allowance))
+  footprints = placed.map(one => footprint_of(one))
+  proof footprints_tell(placed, footprints, allowance)
+  List.filled_by(footprints.size, at => overlaps_another(footprints, at, allowance))
 }
 
-fn overlaps_another(outlines: [Outline], at: Size, allowance: Allowance) -> Bool {
-  proved require at < outlines.size
-  claim result == is_too_close_to_any(outlines, at, allowance)
+fn overlaps_another(footprints: [Footprint], at: Size, allowance: Allowance) -> Bool {
+  proved require at < footprints.size
+  claim result == is_too_close_to_any(footprints, at, allowance)
 
-  for other, outline in outlines {
-    if other != at and overlap(outlines[at], outline, allowance) { return true }
+  for other, footprint in footprints {
+    if other != at and overlap(footprints[at], footprint, allowance) { return true }
   }
 
   false
@@ -81,20 +81,20 @@ fn overlaps_another(outlines: [Outline], at: Size, allowance: Allowance) -> Bool
 
 // All that's within `radius` of a box, which reaches this far each way from its center. A rectangle
 // has no radius, and a circle's box is a point. These are in half millimeters.
-data Outline { x: Int, y: Int, reach_x: Int, reach_y: Int, radius: Int }
+data Footprint { x: Int, y: Int, reach_x: Int, reach_y: Int, radius: Int }
 
-fn outline_of(placed: PlacedPiece) -> Outline {
-  claim is_outline_of(placed, result)
+fn footprint_of(placed: PlacedPiece) -> Footprint {
+  claim is_footprint_of(placed, result)
 
   (x, y) = (2 * placed.pose.x, 2 * placed.pose.y)
   (along_x, along_y) = placed.span()
   match placed.piece.shape {
-    :rectangle(_, _) => Outline { x, y, reach_x: along_x, reach_y: along_y, radius: 0 }
-    :round(diameter) => Outline { x, y, reach_x: 0, reach_y: 0, radius: diameter }
+    :rectangle(_, _) => Footprint { x, y, reach_x: along_x, reach_y: along_y, radius: 0 }
+    :round(diameter) => Footprint { x, y, reach_x: 0, reach_y: 0, radius: diameter }
   }
 }
 
-fn overlap(a: Outline, b: Outline, allowance: Allowance) -> Bool {
+fn overlap(a: Footprint, b: Footprint, allowance: Allowance) -> Bool {
   claim result == are_too_close(a, b, allowance)
 
   // The gaps between the two boxes, which are negative where the boxes reach into each other.

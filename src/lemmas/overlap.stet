@@ -1,12 +1,12 @@
-// Why the gaps between two outlines tell whether any slide clears them.
+// Why the gaps between two footprints tell whether any slide clears them.
 part of overlap
 
-spec fn is_outline_of(placed: PlacedPiece, outline: Outline) -> Bool {
-  outline.x == 2 * placed.pose.x
-    and outline.y == 2 * placed.pose.y
-    and outline.reach_x == size_along_x(placed)
-    and outline.reach_y == size_along_y(placed)
-    and outline.radius == if placed.piece.shape is :round(diameter) { diameter } else { 0 }
+spec fn is_footprint_of(placed: PlacedPiece, footprint: Footprint) -> Bool {
+  footprint.x == 2 * placed.pose.x
+    and footprint.y == 2 * placed.pose.y
+    and footprint.reach_x == size_along_x(placed)
+    and footprint.reach_y == size_along_y(placed)
+    and footprint.radius == if placed.piece.shape is :round(diameter) { diameter } else { 0 }
 }
 
 spec fn is_under(gap_x: Int, gap_y: Int, least: Int) -> Bool {
@@ -15,7 +15,7 @@ spec fn is_under(gap_x: Int, gap_y: Int, least: Int) -> Bool {
     and (gap_x <= 0 or gap_y <= 0 or squared(gap_x) + squared(gap_y) < squared(least))
 }
 
-spec fn are_too_close(a: Outline, b: Outline, allowance: Int) -> Bool {
+spec fn are_too_close(a: Footprint, b: Footprint, allowance: Int) -> Bool {
   is_under(
     (a.x - b.x).abs() - a.reach_x - b.reach_x,
     (a.y - b.y).abs() - a.reach_y - b.reach_y,
@@ -23,24 +23,24 @@ spec fn are_too_close(a: Outline, b: Outline, allowance: Int) -> Bool {
   )
 }
 
-spec fn is_too_close_to_any(outlines: [Outline], at: Int, allowance: Int) -> Bool {
-  0 <= at < outlines.size and any other in 0..outlines.size {
-    other != at and are_too_close(outlines[at], outlines[other], allowance)
+spec fn is_too_close_to_any(footprints: [Footprint], at: Int, allowance: Int) -> Bool {
+  0 <= at < footprints.size and any other in 0..footprints.size {
+    other != at and are_too_close(footprints[at], footprints[other], allowance)
   }
 }
 
-proof fn outlines_tell(placed: [PlacedPiece], outlines: [Outline], allowance: Int) {
+proof fn footprints_tell(placed: [PlacedPiece], footprints: [Footprint], allowance: Int) {
   require allowance >= 0,
-    outlines.size == placed.size,
-    every i in 0..placed.size { is_outline_of(placed[i], outlines[i]) }
+    footprints.size == placed.size,
+    every i in 0..placed.size { is_footprint_of(placed[i], footprints[i]) }
   claim every at in 0..placed.size {
-    overlaps_any(placed, at, allowance) == is_too_close_to_any(outlines, at, allowance)
+    overlaps_any(placed, at, allowance) == is_too_close_to_any(footprints, at, allowance)
   } by {
     prove every other in 0..placed.size {
       are_overlapping(placed[at], placed[other], allowance)
-        == are_too_close(outlines[at], outlines[other], allowance)
+        == are_too_close(footprints[at], footprints[other], allowance)
     } by {
-      best_slide(placed[at], placed[other], outlines[at], outlines[other], allowance)
+      best_slide(placed[at], placed[other], footprints[at], footprints[other], allowance)
     }
   }
 }
@@ -53,11 +53,11 @@ spec fn gap_after(apart: Int, reach: Int, parts: Int, slide: Int) -> Int {
 proof fn clear_by_gaps(
   a: PlacedPiece,
   b: PlacedPiece,
-  ours: Outline,
-  theirs: Outline,
+  ours: Footprint,
+  theirs: Footprint,
   slide: Slide,
 ) {
-  require is_outline_of(a, ours), is_outline_of(b, theirs), slide.parts > 0
+  require is_footprint_of(a, ours), is_footprint_of(b, theirs), slide.parts > 0
   claim are_clear(a, b, slide) == not is_under(
     gap_after(ours.x - theirs.x, ours.reach_x + theirs.reach_x, slide.parts, slide.x),
     gap_after(ours.y - theirs.y, ours.reach_y + theirs.reach_y, slide.parts, slide.y),
@@ -81,11 +81,11 @@ proof fn far_by_gaps(x: Int, y: Int, distance: Int) {
 proof fn best_slide(
   a: PlacedPiece,
   b: PlacedPiece,
-  ours: Outline,
-  theirs: Outline,
+  ours: Footprint,
+  theirs: Footprint,
   allowance: Int,
 ) {
-  require is_outline_of(a, ours), is_outline_of(b, theirs), allowance >= 0
+  require is_footprint_of(a, ours), is_footprint_of(b, theirs), allowance >= 0
   claim are_overlapping(a, b, allowance) == are_too_close(ours, theirs, allowance)
 
   (x, y) = (ours.x - theirs.x, ours.y - theirs.y)
