@@ -20,14 +20,13 @@ table direction_of(facing: Facing) -> (F64, F64) {
   :right => (1.0, 0.0)
 }
 
-// `stacked` has the figures from the bottom up.
 pub fn of(stacked: [Figure]) -> List<Arrow> {
   painted = stacked.map(figure => figure.painted())
-  var wanted = List<(Size, Facing)>(), edges = List<Area>()
+  var wanted = List<(Size, Facing)>(), thick_edges = List<Area>()
   for at, figure in stacked {
     for facing in figure.facings {
-      seen = seen_of_edge(figure, facing, painted[at + 1..])
-      if seen is some(edge) { edges.push(edge) } else { wanted.push((at, facing)) }
+      visible = visible_thick_edge(figure, facing, painted[at + 1..])
+      if visible is some(part) { thick_edges.push(part) } else { wanted.push((at, facing)) }
     }
   }
 
@@ -40,7 +39,8 @@ pub fn of(stacked: [Figure]) -> List<Arrow> {
     others = figures.meeting(outlines, 0, outlines.size, reach).filter(other => other != at)
     near = Surroundings {
       arrows: taken.filter(area => area.meets(reach)),
-      features: others.map(other => outlines[other].area) + edges.filter(area => area.meets(reach)),
+      features: others.map(other => outlines[other].area)
+        + thick_edges.filter(area => area.meets(reach)),
     }
 
     free = spot_for(own, facing, length, near)
@@ -60,23 +60,23 @@ pub fn of(stacked: [Figure]) -> List<Arrow> {
 }
 
 // A part of the thick edge that's clear of the covers, and is plainly thicker than the outline.
-fn seen_of_edge(figure: Figure, facing: Facing, covers: [Area]) -> Area? {
-  edge = figure.mark(facing)
+fn visible_thick_edge(figure: Figure, facing: Facing, covers: [Area]) -> Area? {
+  strip = figure.thick_edge(facing)
   least = 1.5 * figure.stroke_width()
-  if edge.shorter_side() < least { return none }
-  var parts: List<Area> = [edge]
+  if strip.shorter_side() < least { return none }
+  var parts: List<Area> = [strip]
   for cover in covers {
-    if not cover.meets(edge) { continue }
+    if not cover.meets(strip) { continue }
     parts = parts
       .flat_map(part => if cover.meets(part) { copy part.without(cover)[..] } else { [part] })
-      .filter(part => part.shorter_side() >= least and part.longer_side() >= edge.shorter_side())
+      .filter(part => part.shorter_side() >= least and part.longer_side() >= strip.shorter_side())
     if parts.is_empty() { return none }
   }
 
   parts.max_by(part => part.longer_side())
 }
 
-// What an arrow mustn't hide. The features are the other figures, and the edges that can be seen.
+// What an arrow mustn't hide. The features are the other figures, and the visible thick edges.
 data Surroundings { arrows: List<Area>, features: List<Area> }
 
 // An arrow may lie on a feature that's at least twice as large.

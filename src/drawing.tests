@@ -39,21 +39,21 @@ test "the furniture fills the page, whatever its size and wherever it stands" {
   expect shapes.all(shape => shape.area().width > 0.0 and shape.area().height > 0.0)
 }
 
-test "a rectangle marks the edge that it faces, even beneath its twin" {
+test "a rectangle has a thick edge on the side that it faces, even beneath its twin" {
   turns = each(0..4)
   elements = drawn("furniture a 400x400\nplace a turn {turns * 90}\nplace a turn {turns * 90 + 90}")
   [first, second, one, other] =
-    elements.filter(one => one.group == "pieces") else panic("two shapes, and then two marks")
+    elements.filter(one => one.group == "pieces") else panic("two shapes, and then two thick edges")
   body = first.area()
   expect second.area() == body
   var edges = List<Int>()
-  for mark in [one.area(), other.area()] {
-    expect is_within(mark, body) and mark.width * mark.height < body.width * body.height / 4.0
-    is_flat = is_near(mark.width, body.width)
-    if is_flat and is_near(mark.top, body.top) { edges.push(0) }
-    if not is_flat and is_near(mark.left, body.left) { edges.push(1) }
-    if is_flat and is_near(mark.bottom(), body.bottom()) { edges.push(2) }
-    if not is_flat and is_near(mark.right(), body.right()) { edges.push(3) }
+  for strip in [one.area(), other.area()] {
+    expect is_within(strip, body) and strip.width * strip.height < body.width * body.height / 4.0
+    is_flat = is_near(strip.width, body.width)
+    if is_flat and is_near(strip.top, body.top) { edges.push(0) }
+    if not is_flat and is_near(strip.left, body.left) { edges.push(1) }
+    if is_flat and is_near(strip.bottom(), body.bottom()) { edges.push(2) }
+    if not is_flat and is_near(strip.right(), body.right()) { edges.push(3) }
   }
 
   expect edges == [turns, (turns + 1) % 4].sorted()
@@ -216,12 +216,12 @@ test "the grid's labels tell where a piece stands, at a spacing that suits the r
   elements = drawn("furniture a {size}x{size}\nplace a at {x},{y}")
   piece = shapes_in(elements)[0].area()
   scale = piece.width / F64(size)
-  marks = elements.filter(one => one.group == "grid")
+  grid_parts = elements.filter(one => one.group == "grid")
   var columns = List<F64>(), rows = List<F64>()
-  for at, label in marks {
+  for at, label in grid_parts {
     if label.tag != "text" { continue }
     meters = label.text.strip_suffix(" m")?.to_float() else panic("it's in meters")
-    line = marks[at - 1].area()
+    line = grid_parts[at - 1].area()
     half = F64(label.text.size) * 0.3 * label.number("font-size")
     if line.height > line.width {
       expect (line.center_x() - piece.center_x() - (meters * 1000.0 - F64(x)) * scale).abs() < 0.01

@@ -1,4 +1,5 @@
-// Draws the pieces' shapes.
+// Draws the pieces' shapes. A rectangle faces its thick edge, and src/arrows.stet adds an arrow
+// where that can't be seen.
 import markup
 import math { pi }
 import ./paper { Area, View, mm }
@@ -33,7 +34,7 @@ pub fn meeting(outlines: [Outline], start: Size, end: Size, area: Area) -> List<
 }
 
 // One outline on the page. Pieces that are stacked exactly on each other share a figure, so that
-// none of them hides another's number or the edge that it faces.
+// none of them hides another's number or its thick edge.
 pub data Figure {
   area: Area,
   is_round: Bool,
@@ -42,15 +43,16 @@ pub data Figure {
   facings: List<Facing>,
 }
 
-// The figures from the bottom up, which is from the largest to the smallest.
+// The figures from the bottom up, which is from the largest to the smallest. Wherever the drawing's
+// code says `stacked`, it means this list.
 pub fn of(room: Room, view: View) -> List<Figure> {
   order = List.filled_by(room.pieces.size, at => at).sorted_by(at => stacking(room.pieces[at]))
-  order.chunks_by(at => stacking(room.pieces[at])).map(stack => Figure {
-    area: view.area_of(room.pieces[stack[0]]),
-    is_round: room.pieces[stack[0]].piece.shape is :round(_),
-    is_overlapping: room.is_overlapping[stack[0]],  // With one outline, all overlap or none does.
-    numbers: stack.map(at => at + 1),
-    facings: Facing.all.filter(facing => stack.any(at => room.pieces[at].facing() == facing)),
+  order.chunks_by(at => stacking(room.pieces[at])).map(twins => Figure {
+    area: view.area_of(room.pieces[twins[0]]),
+    is_round: room.pieces[twins[0]].piece.shape is :round(_),
+    is_overlapping: room.is_overlapping[twins[0]],  // With one outline, all overlap or none does.
+    numbers: twins.map(at => at + 1),
+    facings: Facing.all.filter(facing => twins.any(at => room.pieces[at].facing() == facing)),
   })
 }
 
@@ -87,8 +89,8 @@ pub fn Figure.stroke_width(self) -> F64 {
 // The box around all that it covers, with its outline.
 pub fn Figure.painted(self) -> Area { @area.inset(-@stroke_width() / 2.0) }
 
-// The strip along the inside of an edge that marks it.
-pub fn Figure.mark(self, facing: Facing) -> Area {
+// The strip along the inside of the edge that it faces.
+pub fn Figure.thick_edge(self, facing: Facing) -> Area {
   thickness = min(1.0, @area.shorter_side() / 8.0)
   match facing {
     :up => Area { ..@area, height: thickness }
@@ -98,16 +100,16 @@ pub fn Figure.mark(self, facing: Facing) -> Area {
   }
 }
 
-// The part of its area that's inside its outline and its marks.
+// The part of its area that's inside its outline and its thick edges.
 pub fn Figure.interior(self) -> Area {
   var left = @area.left, top = @area.top, right = @area.right(), bottom = @area.bottom()
   for facing in @facings {
-    mark = @mark(facing)
+    strip = @thick_edge(facing)
     match facing {
-      :up => top = mark.bottom()
-      :left => left = mark.right()
-      :down => bottom = mark.top
-      :right => right = mark.left
+      :up => top = strip.bottom()
+      :left => left = strip.right()
+      :down => bottom = strip.top
+      :right => right = strip.left
     }
   }
 
@@ -115,7 +117,7 @@ pub fn Figure.interior(self) -> Area {
   Area { left, top, width: right - left, height: bottom - top }.inset(margin)
 }
 
-// The largest rectangle that's all inside its outline and its marks.
+// The largest rectangle that's all inside its outline and its thick edges.
 pub fn Figure.core(self) -> Area {
   space = @interior()
   if @is_round { space.inset(space.width * (1.0 - 0.5.sqrt()) / 2.0) } else { space }
@@ -140,14 +142,14 @@ pub fn Figure.svg(self) -> Html {
       """
   }
 
-  Html.join(@numbers.map(_ => shape) + @facings.map(facing => @mark_svg(facing)))
+  Html.join(@numbers.map(_ => shape) + @facings.map(facing => @thick_edge_svg(facing)))
 }
 
-fn Figure.mark_svg(self, facing: Facing) -> Html {
-  mark = @mark(facing)
+fn Figure.thick_edge_svg(self, facing: Facing) -> Html {
+  strip = @thick_edge(facing)
   (x1, y1, x2, y2, thickness) = match facing {
-    :up | :down => (mark.left, mark.center_y(), mark.right(), mark.center_y(), mark.height)
-    :left | :right => (mark.center_x(), mark.top, mark.center_x(), mark.bottom(), mark.width)
+    :up | :down => (strip.left, strip.center_y(), strip.right(), strip.center_y(), strip.height)
+    :left | :right => (strip.center_x(), strip.top, strip.center_x(), strip.bottom(), strip.width)
   }
 
   """

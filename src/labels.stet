@@ -1,4 +1,5 @@
-// Writes each figure's numbers where they can be read.
+// Writes each figure's numbers where they can be read. They keep off the marks, which are the thick
+// edges and the arrows together.
 import markup
 import ./figures { Figure, Outline }
 import ./paper { Area, mm }
@@ -50,10 +51,10 @@ fn block_for(figure: Figure) -> Block {
 // The font of its numbers, if nothing is in their way.
 fn size_on(figure: Figure) -> F64 { min(block_for(figure).size_in(figure), largest_size) }
 
-// `stacked` has the figures from the bottom up.
 pub fn svg(stacked: [Figure], arrows: [Area], frame: Area) -> Html {
   outlines = stacked.map(figure => figure.outline())
-  marks = arrows + stacked.flat_map(figure => figure.facings.map(facing => figure.mark(facing)))
+  marks =
+    arrows + stacked.flat_map(figure => figure.facings.map(facing => figure.thick_edge(facing)))
   var taken = List<Area>(), lines = List<Html>()
   var is_numbered = List.filled(stacked.size, false)
   for at, figure in reverse stacked {
@@ -97,7 +98,7 @@ pub fn svg(stacked: [Figure], arrows: [Area], frame: Area) -> Html {
 fn marks_on(area: Area, arrows: [Area], stacked: [Figure], above: [Size]) -> List<Area> {
   var marks = arrows.filter(arrow => arrow.meets(area))
   for at in above {
-    for facing in stacked[at].facings { marks.push(stacked[at].mark(facing)) }
+    for facing in stacked[at].facings { marks.push(stacked[at].thick_edge(facing)) }
   }
 
   marks
