@@ -4,6 +4,7 @@ import markup
 import ./figures { Figure }
 import ./paper { Area, mm }
 import ./pieces { Facing }
+import ./stacking { Stack }
 
 // An arrow is twice as wide as it's long. The longest fits between the furniture and the frame.
 const longest = 2.0
@@ -20,35 +21,30 @@ table direction_of(facing: Facing) -> (F64, F64) {
   :right => (1.0, 0.0)
 }
 
-pub fn of(stacked: [Figure]) -> List<Arrow> {
-  painted = stacked.map(figure => figure.painted())
+pub fn of(stack: Stack) -> List<Arrow> {
+  painted = stack.figures.map(figure => figure.painted())
   var wanted = List<(Size, Facing)>(), thick_edges = List<Area>()
-  for at, figure in stacked {
+  for at, figure in stack.figures {
     for facing in figure.facings {
       visible = visible_thick_edge(figure, facing, painted[at + 1..])
       if visible is some(part) { thick_edges.push(part) } else { wanted.push((at, facing)) }
     }
   }
 
-  outlines = stacked.map(figure => figure.outline())
   var arrows = List<Arrow>(), taken = List<Area>()
   for (at, facing) in reverse wanted {
-    own = stacked[at].area
+    own = stack.outline(at).area
     length = (own.longer_side() / 5.0).clamp(shortest_printed, longest)
     reach = own.inset(-2.0 * length)
-    others = figures.meeting(outlines, 0, outlines.size, reach).filter(other => other != at)
+    others = stack.neighbors(at, reach)
     near = Surroundings {
       arrows: taken.filter(area => area.meets(reach)),
-      features: others.map(other => outlines[other].area)
+      features: others.all().map(other => stack.outline(other).area)
         + thick_edges.filter(area => area.meets(reach)),
     }
 
     free = spot_for(own, facing, length, near)
-      else if figures.is_in_heap(stacked[at], stacked, others) {
-        none
-      } else {
-        shrunk(own, facing, length, near)
-      }
+      else if stack.is_in_heap(at, others) { none } else { shrunk(own, facing, length, near) }
 
     if free is some(area) { taken.push(area) }
 
@@ -61,7 +57,7 @@ pub fn of(stacked: [Figure]) -> List<Arrow> {
 
 // A part of the thick edge that's clear of the covers, and is plainly thicker than the outline.
 fn visible_thick_edge(figure: Figure, facing: Facing, covers: [Area]) -> Area? {
-  strip = figure.thick_edge(facing)
+  strip = figure.outline.thick_edge(facing)
   least = 1.5 * figure.stroke_width()
   if strip.shorter_side() < least { return none }
   var parts: List<Area> = [strip]

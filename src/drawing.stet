@@ -7,6 +7,7 @@ import ./key { Key }
 import ./labels
 import ./paper { View }
 import ./room { Room }
+import ./stacking { Stack }
 
 const signature = """
   <?xml version="1.0" encoding="UTF-8"?>
@@ -35,14 +36,14 @@ fn contents(room: Room) -> Html {
   views = layouts.map(layout => View.fitting(room.pieces, grid.frame_in(layout.rest)))
   best = views.find_max_by(view => view.scale) else panic("the key has a layout")
   view = views[best]
-  stacked = figures.of(room, view)
-  shapes = stacked.map(figure => figure.svg())
-  pointers = arrows.of(stacked)
+  stack = Stack(figures.of(room, view))
+  shapes = stack.figures.map(figure => figure.svg())
+  pointers = arrows.of(stack)
   Html.join([
     grid.svg(view),
     "<g id=\"pieces\">\n{shapes}</g>\n",
     arrows.svg(pointers),
-    labels.svg(stacked, pointers.map(arrow => arrow.area), view.frame),
+    labels.svg(stack, pointers.map(arrow => arrow.area), view.frame),
     legend.svg(layouts[best]),
   ])
 }

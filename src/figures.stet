@@ -23,74 +23,11 @@ pub fn Outline.holds(self, area: Area) -> Bool {
   not @is_round or 4.0 * (across * across + down * down) <= @area.width * @area.width
 }
 
-// The positions, from `start` up to `end`, of the outlines whose boxes meet the area.
-pub fn meeting(outlines: [Outline], start: Size, end: Size, area: Area) -> List<Size> {
-  var found = List<Size>()
-  for at, outline in outlines[start..end] {
-    if outline.area.meets(area) { found.push(start + at) }
-  }
+// Lines get thinner on a small outline, so that they don't fill it, but never too thin to print.
+fn Outline.line_width(self) -> F64 { (@area.longer_side() / 25.0).clamp(0.08, 0.2) }
 
-  found
-}
-
-// One outline on the page. Pieces that are stacked exactly on each other share a figure, so that
-// none of them hides another's number or its thick edge.
-pub data Figure {
-  area: Area,
-  is_round: Bool,
-  is_overlapping: Bool,
-  numbers: List<Int>,
-  facings: List<Facing>,
-}
-
-// The figures from the bottom up, which is from the largest to the smallest. Wherever the drawing's
-// code says `stacked`, it means this list.
-pub fn of(room: Room, view: View) -> List<Figure> {
-  order = List.filled_by(room.pieces.size, at => at).sorted_by(at => stacking(room.pieces[at]))
-  order.chunks_by(at => stacking(room.pieces[at])).map(twins => Figure {
-    area: view.area_of(room.pieces[twins[0]]),
-    is_round: room.pieces[twins[0]].piece.shape is :round(_),
-    is_overlapping: room.is_overlapping[twins[0]],  // With one outline, all overlap or none does.
-    numbers: twins.map(at => at + 1),
-    facings: Facing.all.filter(facing => twins.any(at => room.pieces[at].facing() == facing)),
-  })
-}
-
-// Larger pieces come first, and two pieces tie just if they have the same outline.
-fn stacking(placed: PlacedPiece) -> (F64, (Int, Int), Int, Int) {
-  (along_x, along_y) = placed.span()
-  size = F64(along_x * along_y) * if placed.piece.shape is :round(_) { pi / 4.0 } else { 1.0 }
-  (-size, (along_x, along_y), -placed.pose.y, placed.pose.x)
-}
-
-const most_on_one_spot = 4  // More pieces than this are a heap.
-
-// Whether the figure's center is in a heap. Pieces that only touch there don't make one. `others`
-// has the position in `stacked` of each other figure that meets it.
-pub fn is_in_heap(figure: Figure, stacked: [Figure], others: [Size]) -> Bool {
-  own = figure.area
-  spot = paper.centered(own.center_x(), own.center_y(), own.width / 100.0, own.height / 100.0)
-  var depth = figure.numbers.size
-  for at in others {
-    if stacked[at].outline().holds(spot) { depth += stacked[at].numbers.size }
-    if depth > most_on_one_spot { return true }
-  }
-
-  false
-}
-
-// Lines get thinner on a small figure, so that they don't fill it, but never too thin to print.
-fn Figure.line_width(self) -> F64 { (@area.longer_side() / 25.0).clamp(0.08, 0.2) }
-
-pub fn Figure.stroke_width(self) -> F64 {
-  @line_width() * if @is_overlapping { 2.0 } else { 1.0 }
-}
-
-// The box around all that it covers, with its outline.
-pub fn Figure.painted(self) -> Area { @area.inset(-@stroke_width() / 2.0) }
-
-// The strip along the inside of the edge that it faces.
-pub fn Figure.thick_edge(self, facing: Facing) -> Area {
+// The strip along the inside of the edge that a rectangle faces.
+pub fn Outline.thick_edge(self, facing: Facing) -> Area {
   thickness = min(1.0, @area.shorter_side() / 8.0)
   match facing {
     :up => Area { ..@area, height: thickness }
@@ -100,10 +37,10 @@ pub fn Figure.thick_edge(self, facing: Facing) -> Area {
   }
 }
 
-// The part of its area that's inside its outline and its thick edges.
-pub fn Figure.interior(self) -> Area {
+// The part of its area that's inside its line, and inside a thick edge for each of the facings.
+pub fn Outline.interior(self, facings: [Facing]) -> Area {
   var left = @area.left, top = @area.top, right = @area.right(), bottom = @area.bottom()
-  for facing in @facings {
+  for facing in facings {
     strip = @thick_edge(facing)
     match facing {
       :up => top = strip.bottom()
@@ -117,20 +54,62 @@ pub fn Figure.interior(self) -> Area {
   Area { left, top, width: right - left, height: bottom - top }.inset(margin)
 }
 
+// One outline on the page. Pieces that are stacked exactly on each other share a figure, so that
+// none of them hides another's number or its thick edge.
+pub data Figure {
+  outline: Outline,
+  is_overlapping: Bool,
+  numbers: List<Int>,
+  facings: List<Facing>,
+}
+
+// The figures from the bottom up, which is from the largest to the smallest.
+pub fn of(room: Room, view: View) -> List<Figure> {
+  order =
+    List.filled_by(room.pieces.size, at => at).sorted_by(at => stacking_order(room.pieces[at]))
+  order.chunks_by(at => stacking_order(room.pieces[at])).map(twins => Figure {
+    outline: Outline {
+      area: view.area_of(room.pieces[twins[0]]),
+      is_round: room.pieces[twins[0]].piece.shape is :round(_),
+    },
+    is_overlapping: room.is_overlapping[twins[0]],  // With one outline, all overlap or none does.
+    numbers: twins.map(at => at + 1),
+    facings: Facing.all.filter(facing => twins.any(at => room.pieces[at].facing() == facing)),
+  })
+}
+
+// Larger pieces come first, and two pieces tie just if they have the same outline.
+fn stacking_order(placed: PlacedPiece) -> (F64, (Int, Int), Int, Int) {
+  (along_x, along_y) = placed.span()
+  size = F64(along_x * along_y) * if placed.piece.shape is :round(_) { pi / 4.0 } else { 1.0 }
+  (-size, (along_x, along_y), -placed.pose.y, placed.pose.x)
+}
+
+pub fn Figure.stroke_width(self) -> F64 {
+  @outline.line_width() * if @is_overlapping { 2.0 } else { 1.0 }
+}
+
+// The box around all that it covers, with its outline.
+pub fn Figure.painted(self) -> Area { @outline.area.inset(-@stroke_width() / 2.0) }
+
+pub fn Figure.thick_edges(self) -> List<Area> {
+  @facings.map(facing => @outline.thick_edge(facing))
+}
+
+pub fn Figure.interior(self) -> Area { @outline.interior(@facings) }
+
 // The largest rectangle that's all inside its outline and its thick edges.
 pub fn Figure.core(self) -> Area {
   space = @interior()
-  if @is_round { space.inset(space.width * (1.0 - 0.5.sqrt()) / 2.0) } else { space }
+  if @outline.is_round { space.inset(space.width * (1.0 - 0.5.sqrt()) / 2.0) } else { space }
 }
-
-pub fn Figure.outline(self) -> Outline { Outline { area: @area, is_round: @is_round } }
 
 pub fn Figure.svg(self) -> Html {
   // In black and white, an overlapping piece is the only thing that's shaded.
   (fill, stroke) = if @is_overlapping { ("#ff6060", "#c00000") } else { ("#fff", "#000") }
   line = mm(@stroke_width())
-  area = @area
-  shape: Html = if @is_round {
+  area = @outline.area
+  shape: Html = if @outline.is_round {
     """
       <circle cx="{mm(area.center_x())}" cy="{mm(area.center_y())}" r="{mm(area.width / 2.0)}" fill="{fill}" stroke="{stroke}" stroke-width="{line}"/>
 
@@ -146,7 +125,7 @@ pub fn Figure.svg(self) -> Html {
 }
 
 fn Figure.thick_edge_svg(self, facing: Facing) -> Html {
-  strip = @thick_edge(facing)
+  strip = @outline.thick_edge(facing)
   (x1, y1, x2, y2, thickness) = match facing {
     :up | :down => (strip.left, strip.center_y(), strip.right(), strip.center_y(), strip.height)
     :left | :right => (strip.center_x(), strip.top, strip.center_x(), strip.bottom(), strip.width)

@@ -3,6 +3,7 @@
 import markup
 import ./figures { Figure, Outline }
 import ./paper { Area, mm }
+import ./stacking { Stack }
 
 // Digits are narrowed, so that three of them can be taller on a chair.
 const narrowing = 0.8
@@ -38,7 +39,7 @@ fn Block.size_for(self, space: Area) -> F64 {
 // The largest font that fits it in the figure.
 fn Block.size_in(self, figure: Figure) -> F64 {
   space = figure.interior()
-  if figure.is_round { space.width / @width().hypot(@height()) } else { @size_for(space) }
+  if figure.outline.is_round { space.width / @width().hypot(@height()) } else { @size_for(space) }
 }
 
 fn block_for(figure: Figure) -> Block {
@@ -51,33 +52,31 @@ fn block_for(figure: Figure) -> Block {
 // The font of its numbers, if nothing is in their way.
 fn size_on(figure: Figure) -> F64 { min(block_for(figure).size_in(figure), largest_size) }
 
-pub fn svg(stacked: [Figure], arrows: [Area], frame: Area) -> Html {
-  outlines = stacked.map(figure => figure.outline())
-  marks =
-    arrows + stacked.flat_map(figure => figure.facings.map(facing => figure.thick_edge(facing)))
+pub fn svg(stack: Stack, arrows: [Area], frame: Area) -> Html {
+  marks = arrows + stack.figures.flat_map(figure => figure.thick_edges())
   var taken = List<Area>(), lines = List<Html>()
-  var is_numbered = List.filled(stacked.size, false)
-  for at, figure in reverse stacked {
+  var is_numbered = List.filled(stack.figures.size, false)
+  for at, figure in reverse stack.figures {
     if is_numbered[at] { continue }
     own = block_for(figure)
     if size_on(figure) < unreadable_size
-        and beside(outlines, at, own, taken, marks, frame) is some(area) {
+        and beside(stack, at, own, taken, marks, frame) is some(area) {
       taken.push(area)
       lines.push(own.svg(area))
       continue
     }
 
-    beneath = figures.meeting(outlines, 0, at, figure.area)
-    above = figures.meeting(outlines, at + 1, outlines.size, figure.area)
-    is_heaped = figures.is_in_heap(figure, stacked, beneath + above)
-    host = if is_heaped { figure } else { shared_with(figure, stacked, beneath, edit is_numbered) }
+    others = stack.neighbors(at, figure.outline.area)
+    (beneath, above) = (others.beneath[..], others.above[..])
+    is_heaped = stack.is_in_heap(at, others)
+    host = if is_heaped { figure } else { shared_with(figure, stack, beneath, edit is_numbered) }
     (block, size) = (block_for(host), size_on(host))
-    var obstacles = taken.filter(area => area.meets(host.area))
+    var obstacles = taken.filter(area => area.meets(host.outline.area))
     if not is_heaped {
-      obstacles.append(marks_on(host.area, arrows, stacked, above))
+      obstacles.append(marks_on(host.outline.area, arrows, stack, above))
     }
 
-    free = within(host, block, size, above.map(other => outlines[other]), obstacles)
+    free = within(host, block, size, above.map(other => stack.outline(other)), obstacles)
       else if is_heaped {
         none
       } else {
@@ -95,10 +94,10 @@ pub fn svg(stacked: [Figure], arrows: [Area], frame: Area) -> Html {
 }
 
 // The marks that can be seen on a figure's area. It hides the thick edges of those beneath it.
-fn marks_on(area: Area, arrows: [Area], stacked: [Figure], above: [Size]) -> List<Area> {
+fn marks_on(area: Area, arrows: [Area], stack: Stack, above: [Size]) -> List<Area> {
   var marks = arrows.filter(arrow => arrow.meets(area))
   for at in above {
-    for facing in stacked[at].facings { marks.push(stacked[at].thick_edge(facing)) }
+    for facing in stack.figures[at].facings { marks.push(stack.outline(at).thick_edge(facing)) }
   }
 
   marks
@@ -109,28 +108,27 @@ fn marks_on(area: Area, arrows: [Area], stacked: [Figure], above: [Size]) -> Lis
 // with all their numbers.
 fn shared_with(
   figure: Figure,
-  stacked: [Figure],
+  stack: Stack,
   beneath: [Size],
   edit is_numbered: List<Bool>,
 ) -> Figure {
   var host = figure, common = figure.core()
   var number = claimed_on(host)
   for at in reverse beneath {
-    other = stacked[at]
-    if not other.area.meets(number) or is_numbered[at] { continue }
+    other = stack.figures[at]
+    if not other.outline.area.meets(number) or is_numbered[at] { continue }
     block = block_for(other)
     alone = block.largest_gap(other.core(), [number], 0.0).map(gap => block.size_for(gap)) else 0.0
     joined = Figure {
       ..host,
-      area: common.common(other.core()),
-      is_round: false,
+      outline: Outline { area: common.common(other.core()), is_round: false },
       numbers: (host.numbers + other.numbers).sorted(),
       facings: [],
     }
 
     if alone >= min(size_on(other), readable_size) or alone >= size_on(joined) { continue }
     is_numbered[at] = true
-    common = joined.area
+    common = joined.outline.area
     number = claimed_on(joined)
     host = joined
   }
@@ -176,7 +174,7 @@ fn spot_on(figure: Figure, block: Block, size: F64, is_free: fn(Area) -> Bool) -
       x = space.center_x() + across * (space.width - width) / 2.0
       y = space.center_y() + down * (space.height - height) / 2.0
       area = paper.centered(x, y, width, height)
-      if figure.outline().holds(area) and is_free(area) { return area }
+      if figure.outline.holds(area) and is_free(area) { return area }
     }
   }
 
@@ -218,7 +216,7 @@ fn Block.largest_gap(self, space: Area, obstacles: [Area], least: F64) -> Area? 
 // A place next to a figure that's too small for its number, where no other figure is as close, but
 // for those on the same spot.
 fn beside(
-  stacked: [Outline],
+  stack: Stack,
   at: Size,
   block: Block,
   taken: [Area],
@@ -226,7 +224,7 @@ fn beside(
   frame: Area,
 ) -> Area? {
   gap = 0.3
-  own = stacked[at].area
+  own = stack.outline(at).area
   center = paper.centered(own.center_x(), own.center_y(), 0.0, 0.0)
   (width, height) = (block.width() * readable_size, block.height() * readable_size)
   (across, down) = ((own.width + width) / 2.0 + gap, (own.height + height) / 2.0 + gap)
@@ -243,8 +241,10 @@ fn beside(
   for (x, y) in middles[..] + off_middle[..] {
     area = paper.centered(own.center_x() + x, own.center_y() + y, width, height)
     around = area.inset(-2.0 * gap)
-    is_in_the_way = stacked[at + 1..].any(other => crowds(other, area, around, center))
-      or stacked[..at].any(other => crowds(other, area, around, center) and not other.holds(own))
+    is_in_the_way = stack.any_neighbor(at, around, other => {
+      outline = stack.outline(other)
+      crowds(outline, area, around, center) and not (other < at and outline.holds(own))
+    })
       or taken.any(other => other.meets(around))
       or marks.any(mark => mark.meets(area))
     if frame.holds(area) and not is_in_the_way { return area }
