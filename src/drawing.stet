@@ -39,11 +39,12 @@ fn contents(room: Room) -> Html {
   stack = Stack(figures.of(room, view))
   shapes = stack.figures.map(figure => figure.svg())
   pointers = arrows.of(stack)
+  numbers = labels.of(stack, pointers.map(arrow => arrow.area), view.frame)
   Html.join([
     grid.svg(view),
     "<g id=\"pieces\">\n{shapes}</g>\n",
     arrows.svg(pointers),
-    labels.svg(stack, pointers.map(arrow => arrow.area), view.frame),
+    labels.svg(numbers),
     legend.svg(layouts[best]),
   ])
 }

@@ -1,60 +1,31 @@
-// Writes each figure's numbers where they can be read. They keep off the marks, which are the thick
+// Puts each figure's numbers where they can be read. They keep off the marks, which are the thick
 // edges and the arrows together.
 import markup
+import ./blocks { Block }
 import ./figures { Figure, Outline }
-import ./paper { Area, mm }
+import ./paper { Area }
 import ./stacking { Stack }
-
-// Digits are narrowed, so that three of them can be taller on a chair.
-const narrowing = 0.8
-
-// These are multiples of the font's size. They fit both of the fonts that we ask for, and most
-// others have narrower digits.
-const digit_width = 0.64 * narrowing
-const digit_height = 0.73
-const line_height = 0.9
-const space_width = 0.4
 
 // Sizes of the font.
 const largest_size = 3.5
 const readable_size = 2.0
 const unreadable_size = 1.2
 
-// A figure's numbers, set in rows.
-data Block { numbers: [Int], columns: Int, digits: Int }
-
-fn Block.column_width(self) -> F64 { F64(@digits) * digit_width + space_width }
-fn Block.width(self) -> F64 { F64(@columns) * @column_width() - space_width }
-fn Block.height(self) -> F64 { F64(@numbers.size.ceil_div(@columns)) * line_height }
-
-fn Block.area_at(self, center: Area, size: F64) -> Area {
-  paper.centered(center.center_x(), center.center_y(), @width() * size, @height() * size)
-}
-
-// The largest font that fits it in the space.
-fn Block.size_for(self, space: Area) -> F64 {
-  min(space.width / @width(), space.height / @height())
-}
-
-// The largest font that fits it in the figure.
-fn Block.size_in(self, figure: Figure) -> F64 {
-  space = figure.interior()
-  if figure.outline.is_round { space.width / @width().hypot(@height()) } else { @size_for(space) }
-}
-
 fn block_for(figure: Figure) -> Block {
-  numbers = figure.numbers[..]
-  digits = "{numbers[numbers.size - 1]}".size
-  choices = List.filled_by(numbers.size, at => Block { numbers, columns: at + 1, digits })
-  choices.max_by(block => block.size_in(figure)) else panic("a figure has a number")
+  Block.fitting(figure.numbers, figure.outline, figure.interior())
 }
 
 // The font of its numbers, if nothing is in their way.
-fn size_on(figure: Figure) -> F64 { min(block_for(figure).size_in(figure), largest_size) }
+fn size_on(figure: Figure) -> F64 {
+  min(block_for(figure).size_in(figure.outline, figure.interior()), largest_size)
+}
 
-pub fn svg(stack: Stack, arrows: [Area], frame: Area) -> Html {
+// Some numbers, and where they go.
+pub type Label { numbers: List<Int>, block: Block, area: Area }
+
+pub fn of(stack: Stack, arrows: [Area], frame: Area) -> List<Label> {
   marks = arrows + stack.figures.flat_map(figure => figure.thick_edges())
-  var taken = List<Area>(), lines = List<Html>()
+  var taken = List<Area>(), labels = List<Label>()
   var is_numbered = List.filled(stack.figures.size, false)
   for at, figure in reverse stack.figures {
     if is_numbered[at] { continue }
@@ -62,7 +33,7 @@ pub fn svg(stack: Stack, arrows: [Area], frame: Area) -> Html {
     if size_on(figure) < unreadable_size
         and beside(stack, at, own, taken, marks, frame) is some(area) {
       taken.push(area)
-      lines.push(own.svg(area))
+      labels.push(Label { numbers: figure.numbers, block: own, area })
       continue
     }
 
@@ -80,17 +51,18 @@ pub fn svg(stack: Stack, arrows: [Area], frame: Area) -> Html {
       else if is_heaped {
         none
       } else {
-        block.squeezed(host.core(), size, obstacles)
-          else block.near(host, size, copy taken + copy marks)
+        squeezed(block, host.core(), size, obstacles)
+          else near(block, host, size, copy taken + copy marks)
       }
 
     if free is some(area) { taken.push(area) }
 
     // In a heap it would take too long to search on, so the number goes on top of the others.
-    lines.push(block.svg(free else block.area_at(host.interior(), size)))
+    area = free else block.area_at(host.interior(), size)
+    labels.push(Label { numbers: host.numbers, block, area })
   }
 
-  "<g id=\"numbers\" font-family=\"Verdana, 'DejaVu Sans', sans-serif\">\n{lines}</g>\n"
+  labels
 }
 
 // The marks that can be seen on a figure's area. It hides the thick edges of those beneath it.
@@ -136,11 +108,9 @@ fn shared_with(
   host
 }
 
-// What a figure's numbers take up at its center, with enough space around them that another number
-// wouldn't be read as more of their digits.
+// What a figure's numbers take up at its center.
 fn claimed_on(figure: Figure) -> Area {
-  size = size_on(figure)
-  block_for(figure).area_at(figure.interior(), size).inset(-space_width * size / 2.0)
+  block_for(figure).spaced_area_at(figure.interior(), size_on(figure))
 }
 
 // How far a number may move from its figure's center toward an edge.
@@ -182,35 +152,20 @@ fn spot_on(figure: Figure, block: Block, size: F64, is_free: fn(Area) -> Bool) -
 }
 
 // A place in the largest gap between the obstacles, in a font that may be far smaller than `size`.
-fn Block.squeezed(self, space: Area, size: F64, obstacles: [Area]) -> Area? {
-  gap = try @largest_gap(space, obstacles, size / 20.0)
+fn squeezed(block: Block, space: Area, size: F64, obstacles: [Area]) -> Area? {
+  gap = try block.largest_gap(space, obstacles, size / 20.0)
 
   // It doesn't fill the gap, or it would run into the next number.
-  @area_at(gap, min(0.8 * @size_for(gap), size))
+  block.area_at(gap, min(0.8 * block.size_for(gap), size))
 }
 
 // The last resort, for a figure that has no gap: the search spreads out until there's one.
-fn Block.near(self, figure: Figure, size: F64, obstacles: [Area]) -> Area {
+fn near(block: Block, figure: Figure, size: F64, obstacles: [Area]) -> Area {
   var reach = size / 4.0
   loop {
-    if @squeezed(figure.core().inset(-reach), size, obstacles) is some(area) { return area }
+    if squeezed(block, figure.core().inset(-reach), size, obstacles) is some(area) { return area }
     reach *= 2.0
   }
-}
-
-// Cuts the space into gaps between the obstacles, and returns the one that fits the largest font,
-// if that's over `least`.
-fn Block.largest_gap(self, space: Area, obstacles: [Area], least: F64) -> Area? {
-  if @size_for(space) <= least { return none }
-  var inside = obstacles.filter(area => area.meets(space))
-  if inside.is_empty() { return space }
-  hole = inside.swap_remove(inside.size / 2)
-  var best: Area? = none
-  for part in space.without(hole) {
-    best = @largest_gap(part, inside, best.map(gap => @size_for(gap)) else least) else best
-  }
-
-  best
 }
 
 // A place next to a figure that's too small for its number, where no other figure is as close, but
@@ -257,18 +212,7 @@ fn crowds(other: Outline, area: Area, around: Area, center: Area) -> Bool {
   other.meets(around) and (other.meets(area) or not other.holds(center))
 }
 
-fn Block.svg(self, area: Area) -> Html {
-  size = area.height / @height()
-  var lines = List<Html>()
-  for at, number in @numbers {
-    // This is where it starts, since some viewers can't center text that's narrowed.
-    x = area.left + F64(at % @columns) * @column_width() * size
-    y = area.top + ((F64(at / @columns) + 0.5) * line_height + digit_height / 2.0) * size
-    lines.push("""
-      <text transform="translate({mm(x)} {mm(y)}) scale({mm(narrowing)} 1)" font-size="{mm(size)}">{number}</text>
-
-      """)
-  }
-
-  Html.join(lines)
+pub fn svg(labels: [Label]) -> Html {
+  lines = labels.map(label => label.block.svg(label.numbers, label.area))
+  "<g id=\"numbers\" font-family=\"Verdana, 'DejaVu Sans', sans-serif\">\n{lines}</g>\n"
 }
