@@ -96,14 +96,6 @@ pub fn Figure.thick_edges(self) -> List<Area> {
   @facings.map(facing => @outline.thick_edge(facing))
 }
 
-pub fn Figure.interior(self) -> Area { @outline.interior(@facings) }
-
-// The largest rectangle that's all inside its outline and its thick edges.
-pub fn Figure.core(self) -> Area {
-  space = @interior()
-  if @outline.is_round { space.inset(space.width * (1.0 - 0.5.sqrt()) / 2.0) } else { space }
-}
-
 pub fn Figure.svg(self) -> Html {
   // In black and white, an overlapping piece is the only thing that's shaded.
   (fill, stroke) = if @is_overlapping { ("#ff6060", "#c00000") } else { ("#fff", "#000") }

@@ -2,7 +2,7 @@
 // edges and the arrows together.
 import markup
 import ./blocks { Block }
-import ./figures { Figure, Outline }
+import ./figures { Outline }
 import ./paper { Area }
 import ./stacking { Stack }
 
@@ -11,176 +11,130 @@ const largest_size = 3.5
 const readable_size = 2.0
 const unreadable_size = 1.2
 
-fn block_for(figure: Figure) -> Block {
-  Block.fitting(figure.numbers, figure.outline, figure.interior())
-}
+// Some numbers, and where they go. Only in a heap may that not be clear of the others.
+pub type Label { site: Site, area: Area, is_clear: Bool = true }
 
-// The font of its numbers, if nothing is in their way.
-fn size_on(figure: Figure) -> F64 {
-  min(block_for(figure).size_in(figure.outline, figure.interior()), largest_size)
-}
-
-// Some numbers, and where they go.
-pub type Label { numbers: List<Int>, block: Block, area: Area }
-
+// The figures take their turns from the top of the stack down, so the smallest choose first.
 pub fn of(stack: Stack, arrows: [Area], frame: Area) -> List<Label> {
   marks = arrows + stack.figures.flat_map(figure => figure.thick_edges())
-  var taken = List<Area>(), labels = List<Label>()
-  var is_numbered = List.filled(stack.figures.size, false)
-  for at, figure in reverse stack.figures {
-    if is_numbered[at] { continue }
-    own = block_for(figure)
-    if size_on(figure) < unreadable_size
-        and beside(stack, at, own, taken, marks, frame) is some(area) {
-      taken.push(area)
-      labels.push(Label { numbers: figure.numbers, block: own, area })
-      continue
-    }
+  var page = Page {
+    stack,
+    arrows,
+    marks,
+    frame,
+    is_numbered: List.filled(stack.figures.size, false),
+  }
 
-    others = stack.neighbors(at, figure.outline.area)
-    (beneath, above) = (others.beneath[..], others.above[..])
-    is_heaped = stack.is_in_heap(at, others)
-    host = if is_heaped { figure } else { shared_with(figure, stack, beneath, edit is_numbered) }
-    (block, size) = (block_for(host), size_on(host))
-    var obstacles = taken.filter(area => area.meets(host.outline.area))
-    if not is_heaped {
-      obstacles.append(marks_on(host.outline.area, arrows, stack, above))
-    }
-
-    free = within(host, block, size, above.map(other => stack.outline(other)), obstacles)
-      else if is_heaped {
-        none
-      } else {
-        squeezed(block, host.core(), size, obstacles)
-          else near(block, host, size, copy taken + copy marks)
-      }
-
-    if free is some(area) { taken.push(area) }
-
-    // In a heap it would take too long to search on, so the number goes on top of the others.
-    area = free else block.area_at(host.interior(), size)
-    labels.push(Label { numbers: host.numbers, block, area })
+  var labels = List<Label>()
+  for at in reverse 0..stack.figures.size {
+    if page.is_numbered[at] { continue }
+    label = page.label_for(at)
+    for member in label.site.members { page.is_numbered[member] = true }
+    if label.is_clear { page.taken.push(label.area) }
+    labels.push(label)
   }
 
   labels
 }
 
-// The marks that can be seen on a figure's area. It hides the thick edges of those beneath it.
-fn marks_on(area: Area, arrows: [Area], stack: Stack, above: [Size]) -> List<Area> {
-  var marks = arrows.filter(arrow => arrow.meets(area))
+pub fn svg(labels: [Label]) -> Html {
+  lines = labels.map(label => label.site.block.svg(label.site.numbers, label.area))
+  "<g id=\"numbers\" font-family=\"Verdana, 'DejaVu Sans', sans-serif\">\n{lines}</g>\n"
+}
+
+// What's been drawn so far. `taken` has the areas of the labels that are clear.
+data Page {
+  stack: read Stack,
+  arrows: [Area],
+  marks: [Area],
+  frame: Area,
+  is_numbered: List<Bool>,  // for each figure
+  taken: List<Area> = [],
+}
+
+// These are the steps, in order, until one finds a place:
+// 1. `beside`: the numbers go next to a figure that's too small for them.
+// 2. `shared_site`: they're joined by those of the figures beneath that they would crowd out.
+// 3. `within`: they go near the center of their site.
+// 4. `squeezed`: they go in the largest gap that's left on it.
+// 5. `near`: they go in a gap around it, which can always be found.
+// In a heap that would take too long, so `label_in_heap` takes over after the first step.
+fn Page.label_for(self, at: Size) -> Label {
+  own = site_of(@stack, at)
+  if own.size < unreadable_size and @beside(at, own.block) is some(area) {
+    return Label { site: own, area }
+  }
+
+  neighbors = @stack.neighbors(at, own.outline.area)
+  covers = neighbors.above.map(other => @stack.outline(other))
+  if @stack.is_in_heap(at, neighbors) { return @label_in_heap(own, covers) }
+
+  site = @shared_site(own, neighbors.beneath)
+  obstacles = @numbers_on(site) + @marks_on(site, neighbors.above)
+  area = site.within(covers, obstacles)
+    else site.squeezed(site.core(), obstacles)
+    else site.near(@taken + @marks)
+  Label { site, area }
+}
+
+// It ignores the marks. If other numbers leave no place, it goes on top of them.
+fn Page.label_in_heap(self, take site: Site, covers: [Outline]) -> Label {
+  if site.within(covers, @numbers_on(site)) is some(area) { return Label { site, area } }
+  Label { area: site.block.area_at(site.interior, site.size), site, is_clear: false }
+}
+
+fn Page.numbers_on(self, site: Site) -> List<Area> {
+  @taken.filter(area => area.meets(site.outline.area))
+}
+
+// The marks that can be seen on a site. Its figure hides the thick edges of those beneath it.
+fn Page.marks_on(self, site: Site, above: [Size]) -> List<Area> {
+  var marks = @arrows.filter(arrow => arrow.meets(site.outline.area))
   for at in above {
-    for facing in stack.figures[at].facings { marks.push(stack.outline(at).thick_edge(facing)) }
+    for facing in @stack.figures[at].facings { marks.push(@stack.outline(at).thick_edge(facing)) }
   }
 
   marks
 }
 
-// A figure's number can leave too little space for that of one beneath it, as a seat pad's does for
-// its chair's. Then they share the part that they have in common, which is returned as one figure
-// with all their numbers.
-fn shared_with(
-  figure: Figure,
-  stack: Stack,
-  beneath: [Size],
-  edit is_numbered: List<Bool>,
-) -> Figure {
-  var host = figure, common = figure.core()
-  var number = claimed_on(host)
-  for at in reverse beneath {
-    other = stack.figures[at]
-    if not other.outline.area.meets(number) or is_numbered[at] { continue }
-    block = block_for(other)
-    alone = block.largest_gap(other.core(), [number], 0.0).map(gap => block.size_for(gap)) else 0.0
-    joined = Figure {
-      ..host,
-      outline: Outline { area: common.common(other.core()), is_round: false },
-      numbers: (host.numbers + other.numbers).sorted(),
-      facings: [],
-    }
-
-    if alone >= min(size_on(other), readable_size) or alone >= size_on(joined) { continue }
-    is_numbered[at] = true
-    common = joined.outline.area
-    number = claimed_on(joined)
-    host = joined
-  }
-
-  host
+// Some numbers, and the part of the page that they belong on. That's one figure, or the part that
+// several have in common.
+data Site {
+  members: List<Size>,  // those figures' positions in the stack
+  numbers: List<Int>,
+  outline: Outline,
+  interior: Area,
+  block: Block,
+  size: F64,  // of the font, if nothing is in the way
 }
 
-// What a figure's numbers take up at its center.
-fn claimed_on(figure: Figure) -> Area {
-  block_for(figure).spaced_area_at(figure.interior(), size_on(figure))
+fn Site.new(
+  take members: List<Size>,
+  take numbers: List<Int>,
+  outline: Outline,
+  interior: Area,
+) -> Site {
+  block = Block.fitting(numbers, outline, interior)
+  size = min(block.size_in(outline, interior), largest_size)
+  Site { members, numbers, outline, interior, block, size }
 }
 
-// How far a number may move from its figure's center toward an edge.
-const shifts = [0.0, -0.5, 0.5, -0.9, 0.9]
-
-// A place on the figure, near its center. It keeps off the figures above if it can still be read
-// there, and otherwise at least off their numbers and marks.
-fn within(figure: Figure, block: Block, size: F64, covers: [Outline], obstacles: [Area]) -> Area? {
-  sizes = [size, 0.75 * size, 0.5 * size, 0.35 * size]
-  for smaller in sizes.filter(one => one >= min(size, readable_size)) {
-    spot = spot_on(figure, block, smaller, area => {
-      not covers.any(other => other.meets(area)) and not obstacles.any(other => other.meets(area))
-    })
-
-    if spot is some(area) { return area }
-  }
-
-  for smaller in sizes {
-    spot = spot_on(figure, block, smaller, area => not obstacles.any(other => other.meets(area)))
-    if spot is some(area) { return area }
-  }
-
-  none
+fn site_of(stack: Stack, at: Size) -> Site {
+  figure = stack.figures[at]
+  Site([at], figure.numbers, figure.outline, figure.outline.interior(figure.facings))
 }
 
-fn spot_on(figure: Figure, block: Block, size: F64, is_free: fn(Area) -> Bool) -> Area? {
-  space = figure.interior()
-  (width, height) = (block.width() * size, block.height() * size)
-  for across in shifts {
-    for down in shifts {
-      x = space.center_x() + across * (space.width - width) / 2.0
-      y = space.center_y() + down * (space.height - height) / 2.0
-      area = paper.centered(x, y, width, height)
-      if figure.outline.holds(area) and is_free(area) { return area }
-    }
-  }
-
-  none
-}
-
-// A place in the largest gap between the obstacles, in a font that may be far smaller than `size`.
-fn squeezed(block: Block, space: Area, size: F64, obstacles: [Area]) -> Area? {
-  gap = try block.largest_gap(space, obstacles, size / 20.0)
-
-  // It doesn't fill the gap, or it would run into the next number.
-  block.area_at(gap, min(0.8 * block.size_for(gap), size))
-}
-
-// The last resort, for a figure that has no gap: the search spreads out until there's one.
-fn near(block: Block, figure: Figure, size: F64, obstacles: [Area]) -> Area {
-  var reach = size / 4.0
-  loop {
-    if squeezed(block, figure.core().inset(-reach), size, obstacles) is some(area) { return area }
-    reach *= 2.0
-  }
+// The largest rectangle that's all in its interior.
+fn Site.core(self) -> Area {
+  if not @outline.is_round { return @interior }
+  @interior.inset(@interior.width * (1.0 - 0.5.sqrt()) / 2.0)
 }
 
 // A place next to a figure that's too small for its number, where no other figure is as close, but
 // for those on the same spot.
-fn beside(
-  stack: Stack,
-  at: Size,
-  block: Block,
-  taken: [Area],
-  marks: [Area],
-  frame: Area,
-) -> Area? {
+fn Page.beside(self, at: Size, block: Block) -> Area? {
   gap = 0.3
-  own = stack.outline(at).area
-  center = paper.centered(own.center_x(), own.center_y(), 0.0, 0.0)
+  own = @stack.outline(at).area
   (width, height) = (block.width() * readable_size, block.height() * readable_size)
   (across, down) = ((own.width + width) / 2.0 + gap, (own.height + height) / 2.0 + gap)
   middles = [(0.0, -down), (across, 0.0), (0.0, down), (-across, 0.0)]
@@ -195,24 +149,122 @@ fn beside(
 
   for (x, y) in middles[..] + off_middle[..] {
     area = paper.centered(own.center_x() + x, own.center_y() + y, width, height)
+    if not @frame.holds(area) { continue }
     around = area.inset(-2.0 * gap)
-    is_in_the_way = stack.any_neighbor(at, around, other => {
-      outline = stack.outline(other)
-      crowds(outline, area, around, center) and not (other < at and outline.holds(own))
-    })
-      or taken.any(other => other.meets(around))
-      or marks.any(mark => mark.meets(area))
-    if frame.holds(area) and not is_in_the_way { return area }
+    is_in_the_way = @stack.any_neighbor(at, around, other => @crowds(other, at, area, around))
+      or @taken.any(other => other.meets(around))
+      or @marks.any(mark => mark.meets(area))
+    if not is_in_the_way { return area }
   }
 
   none
 }
 
-fn crowds(other: Outline, area: Area, around: Area, center: Area) -> Bool {
-  other.meets(around) and (other.meets(area) or not other.holds(center))
+// Whether the number of the figure `at`, if it's put at `area`, could be taken for that of `other`.
+// It could if `other` reaches into the space `around` it, with two exceptions.
+fn Page.crowds(self, other: Size, at: Size, area: Area, around: Area) -> Bool {
+  (outline, own) = (@stack.outline(other), @stack.outline(at).area)
+  if not outline.meets(around) { return false }
+
+  // The number may lie on what its figure stands on, such as a stage.
+  if other < at and outline.holds(own) { return false }
+
+  // It may be close to another figure on the same spot, but not on it.
+  center = paper.centered(own.center_x(), own.center_y(), 0.0, 0.0)
+  outline.meets(area) or not outline.holds(center)
 }
 
-pub fn svg(labels: [Label]) -> Html {
-  lines = labels.map(label => label.block.svg(label.numbers, label.area))
-  "<g id=\"numbers\" font-family=\"Verdana, 'DejaVu Sans', sans-serif\">\n{lines}</g>\n"
+// A figure's number can leave too little space for that of one beneath it, as a seat pad's does for
+// its chair's. Then they share the part that they have in common, if that gives the lower one a
+// larger font. With no such figure beneath, the site stays as it is.
+fn Page.shared_site(self, take own: Site, beneath: [Size]) -> Site {
+  var common = own.core(), claimed = own.claimed(), site = own
+  for at in reverse beneath {
+    if not @stack.outline(at).area.meets(claimed) or @is_numbered[at] { continue }
+    lower = site_of(@stack, at)
+    size_alone = lower.size_clear_of(claimed)
+    if size_alone >= min(lower.size, readable_size) { continue }
+    joined = site.joined(lower, common.common(lower.core()))
+    if size_alone >= joined.size { continue }
+    common = joined.outline.area
+    claimed = joined.claimed()
+    site = joined
+  }
+
+  site
+}
+
+// What its numbers would take up at its center.
+fn Site.claimed(self) -> Area { @block.spaced_area_at(@interior, @size) }
+
+// The largest font that its numbers could have if they kept off this area.
+fn Site.size_clear_of(self, area: Area) -> F64 {
+  @block.largest_gap(@core(), [area], 0.0).map(gap => @block.size_for(gap)) else 0.0
+}
+
+// The numbers of both, on an area that they have in common.
+fn Site.joined(self, other: Site, area: Area) -> Site {
+  outline = Outline { area, is_round: false }
+  Site(@members + other.members, (@numbers + other.numbers).sorted(), outline, outline.interior([]))
+}
+
+// How far a number may move from its site's center toward an edge.
+const shifts = [0.0, -0.5, 0.5, -0.9, 0.9]
+
+// A place on the site, near its center. It keeps off the figures that cover the site if it can
+// still be read there, and otherwise at least off their numbers and marks.
+fn Site.within(self, covers: [Outline], obstacles: [Area]) -> Area? {
+  sizes = [@size, 0.75 * @size, 0.5 * @size, 0.35 * @size]
+  for size in sizes.filter(one => one >= min(@size, readable_size)) {
+    spot = @spot_for(size, area => {
+      not covers.any(other => other.meets(area)) and not obstacles.any(other => other.meets(area))
+    })
+
+    if spot is some(area) { return area }
+  }
+
+  for size in sizes {
+    spot = @spot_for(size, area => not obstacles.any(other => other.meets(area)))
+    if spot is some(area) { return area }
+  }
+
+  none
+}
+
+fn Site.spot_for(self, size: F64, is_free: fn(Area) -> Bool) -> Area? {
+  (width, height) = (@block.width() * size, @block.height() * size)
+  for across in shifts {
+    for down in shifts {
+      x = @interior.center_x() + across * (@interior.width - width) / 2.0
+      y = @interior.center_y() + down * (@interior.height - height) / 2.0
+      area = paper.centered(x, y, width, height)
+      if @outline.holds(area) and is_free(area) { return area }
+    }
+  }
+
+  none
+}
+
+// A gap whose font is this many times smaller than the site's is a sliver, and is passed over.
+const most_shrinking = 20.0
+
+// A place in the largest gap between the obstacles, in a font that may be far smaller than usual.
+fn Site.squeezed(self, space: Area, obstacles: [Area]) -> Area? {
+  gap = try @block.largest_gap(space, obstacles, @size / most_shrinking)
+
+  // It doesn't fill the gap, or it would run into the next number.
+  @block.area_at(gap, min(0.8 * @block.size_for(gap), @size))
+}
+
+// How far past its site a number first looks for a gap, as a multiple of the font's size. It's
+// short, so that the number stays as close as it can.
+const first_reach = 0.25
+
+// The last resort, for a site that has no gap: the search spreads out until there's one.
+fn Site.near(self, obstacles: [Area]) -> Area {
+  var reach = first_reach * @size
+  loop {
+    if @squeezed(@core().inset(-reach), obstacles) is some(area) { return area }
+    reach *= 2.0
+  }
 }

@@ -38,10 +38,15 @@ fn Stack.meeting(self, start: Size, end: Size, reach: Area) -> List<Size> {
 
 // Whether any of those neighbors passes the test. It stops at the first, as there may be thousands.
 pub fn Stack.any_neighbor(self, at: Size, reach: Area, passes: fn(Size) -> Bool) -> Bool {
-  for (start, end) in [(at + 1, @outlines.size), (0, at)] {
-    for other, outline in @outlines[start..end] {
-      if outline.area.meets(reach) and passes(start + other) { return true }
-    }
+  @any_meeting(at + 1, @outlines.size, reach, passes) or @any_meeting(0, at, reach, passes)
+}
+
+fn Stack.any_meeting(self, start: Size, end: Size, reach: Area, passes: fn(Size) -> Bool) -> Bool {
+  // One loop with both tests in it makes some large drawings 20% slower.
+  var from = start
+  while @outlines[from..end].find_where(outline => outline.area.meets(reach)) is some(found) {
+    if passes(from + found) { return true }
+    from += found + 1
   }
 
   false
