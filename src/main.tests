@@ -536,20 +536,20 @@ fn take_step(step: Step, other: Plan, edit venue: Venue) -> CommandResult {
       var options = "--at {part.x},{part.y} --turn {part.turns * 90}"
       if part.is_mirrored { options.add(" --mirror") }
       for layer in part.layer_names() { options.add(" --on {layer}") }
-      run_expecting(true, "import plan other {options} -o plan")
+      run_expecting(true, "import plan other {options}", "plan")
     }
     :explode(at) => {
       has_parts = before.placements.get(at) is some(placement)
         and before.symbols[placement.symbol].body is :group(_)
-      run_expecting(has_parts, "explode plan {at + 1} -o plan")
+      run_expecting(has_parts, "explode plan {at + 1}", "plan")
     }
     :swap(first, second) => {
       // A purge may have left no symbols.
-      if before.symbols.is_empty() { return run_expecting(false, "swap plan p q -o plan") }
+      if before.symbols.is_empty() { return run_expecting(false, "swap plan p q", "plan") }
       (old_id, new_id) = (first % before.symbols.size, second % before.symbols.size)
       (old_name, new_name) = (before.symbols[old_id].name, before.symbols[new_id].name)
       is_allowed = not model.contains(before.symbols, new_id, old_id)
-      outcome = run_expecting(is_allowed, "swap plan {old_name} {new_name} -o plan")
+      outcome = run_expecting(is_allowed, "swap plan {old_name} {new_name}", "plan")
       if is_allowed {
         venue.pieces = model.pieces_after_swap(before, old_id, new_id)
         placed = before.symbols.flat_map(symbol => copy symbol.body.parts()) + before.placements
@@ -563,33 +563,35 @@ fn take_step(step: Step, other: Plan, edit venue: Venue) -> CommandResult {
 
       outcome
     }
-    :purge => run_expecting(true, "purge plan -o plan")
+    :purge => run_expecting(true, "purge plan", "plan")
     :toggle(choice) => {
       name: Name = if choice % 2 == 0 { "a" } else { "b" }
       hides = venue.settings.get(name) != :hidden
       venue.settings[name] = if hides { :hidden } else { :shown }
       run_expecting(
         before.layers.has(name),
-        "layers plan {if hides { "--hide" } else { "--show" }} {name} -o plan",
+        "layers plan {if hides { "--hide" } else { "--show" }} {name}",
+        "plan",
       )
     }
     :add(choice) => {
       names: List<Name> = ["a", "b", "c"]
       name = names[choice % names.size]
       _ = venue.settings.get_or_insert(name, :shown)
-      outcome = run_expecting(true, "layers plan --add {name} -o plan")
+      outcome = run_expecting(true, "layers plan --add {name}", "plan")
       expect saved_plan().layers == venue.settings
       outcome
     }
   }
 }
 
-fn run_expecting(is_allowed: Bool, arguments: Str) -> CommandResult {
-  before = read_file_bytes("plan")
-  outcome = run_command(arguments)
+// Runs a command that saves over the plan `out`. If it's refused, it has to leave that as it was.
+fn run_expecting(is_allowed: Bool, arguments: Str, out: Str) -> CommandResult {
+  before = read_file_bytes(out) else panic("it's been built")
+  outcome = run_command("{arguments} -o {out}")
   expect outcome.exit_code == if is_allowed { 0 } else { 1 }
   if not is_allowed {
-    expect outcome.stdout == "" and read_file_bytes("plan") == before
+    expect outcome.stdout == "" and read_file_bytes(out) == before
   }
 
   outcome
@@ -1116,7 +1118,7 @@ test "a wing that's imported twice keeps its symbols apart, so a swap finds both
       == CommandResult { stdout: sheet_with_wing(4, 4), stderr: "swapped 'vip-2' for 'throne'\n" }
 
     // The spare is never placed, and its guest is hidden, but it would still contain itself.
-    expect run_expecting(false, "swap hall guest spare -o hall").stderr.contains("itself")
+    expect run_expecting(false, "swap hall guest spare", "hall").stderr.contains("itself")
   })
 }
 
