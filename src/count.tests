@@ -1,4 +1,5 @@
 import ./model
+import ./samples { doublings }
 import ./source
 
 const chair = Piece { description: "chair", shape: :rectangle(450, 450) }
@@ -7,18 +8,8 @@ fn chairs_in(lines: Str) -> Int {
   furniture(source.parse("furniture chair 450x450\n{lines}")).get(chair) else 0
 }
 
-// Defines s0 as a chair, and each later symbol as two of the one before.
-fn doublings(levels: Int) -> Text {
-  var text = "symbol s0\nplace chair\nend\n"
-  for level in 1..=levels {
-    text.add("symbol s{level}\nplace s{level - 1}\nplace s{level - 1}\nend\n")
-  }
-
-  text
-}
-
 test "nested placements multiply, and what's only defined isn't counted" {
-  expect chairs_in("{doublings(3)}place s3\nplace s1\nplace chair") == 11
+  expect chairs_in("{doublings("place chair", 3)}place s3\nplace s1\nplace chair") == 11
   expect furniture(source.parse("furniture chair 450x450")).is_empty()
 }
 
@@ -35,22 +26,23 @@ test "two symbols for the same piece are counted together" {
 }
 
 test "a huge count is exact, and one that's too large is refused" {
-  expect chairs_in("{doublings(70)}place s62") == 1 << 62
-  expect chairs_in("{doublings(70)}place s63") fails TooMany {}
+  expect chairs_in("{doublings("place chair", 70)}place s62") == 1 << 62
+  expect chairs_in("{doublings("place chair", 70)}place s63") fails TooMany {}
 
   // Each of the two symbols for this piece is in range, but their sum isn't.
-  seats = doublings(62).replace("s0\nplace chair", "s0\nplace chair\nplace seat")
+  seats = doublings("place chair\nplace seat", 62)
   expect chairs_in("furniture seat 450x450 chair\n{seats}place s62") fails TooMany {}
 }
 
 test "the limit is the largest Int, and only what's placed and visible counts toward it" {
   all_levels = List.filled_by(63, level => "place s{level}\n").join("")
-  expect chairs_in("{doublings(62)}{all_levels}") == Int.max_value()
-  expect chairs_in("{doublings(62)}{all_levels}place chair") fails TooMany {}
-  expect chairs_in("layer off hidden\n{doublings(70)}place s70 on off\nplace chair") == 1
+  expect chairs_in("{doublings("place chair", 62)}{all_levels}") == Int.max_value()
+  expect chairs_in("{doublings("place chair", 62)}{all_levels}place chair") fails TooMany {}
+  expect chairs_in("layer off hidden\n{doublings("place chair", 70)}place s70 on off\nplace chair")
+    == 1
 
   // A symbol that holds no furniture has the same limit.
-  empty = doublings(63).replace("place chair\n", "")
+  empty = doublings("", 63)
   expect chairs_in("{empty}place s62") == 0
   expect chairs_in("{empty}place s63") fails TooMany {}
 }

@@ -5,6 +5,7 @@ import server/scenarios {
 }
 import ./model { Standing }
 import ./plan { Visibility }
+import ./samples { doublings }
 import ./svg
 
 const hall = """
@@ -275,12 +276,7 @@ test "bad input is refused, and the output is left as it was" with scenarios {
 
 test "a plan that can't be counted isn't saved" with scenarios {
   with_hall(() => {
-    var text = "furniture s0 1x1\nplace s63\n"
-    for level in 0..63 {
-      text.add("symbol s{level + 1}\nplace s{level}\nplace s{level}\nend\n")
-    }
-
-    write_file("huge.txt", text)
+    write_file("huge.txt", "furniture peg 1x1\nplace s63\n{doublings("place peg", 63)}")
     expect run_command("build huge.txt -o huge")
       == refusal("something is placed more than 9,223,372,036,854,775,807 times")
     expect run_command("count huge") == refusal("huge: no such file or folder")
@@ -995,11 +991,7 @@ test "a swap that's refused says why, and changes no file" with scenarios {
 }
 
 test "a swap that would make a plan too large to count isn't saved" with scenarios {
-  var text = "furniture s0 1x1\nfurniture stool round 300\nplace stool\n"
-  for level in 0..63 {
-    text.add("symbol s{level + 1}\nplace s{level}\nplace s{level}\nend\n")
-  }
-
+  text = "furniture peg 1x1\nfurniture stool round 300\nplace stool\n{doublings("place peg", 63)}"
   with_hall(() => {
     write_file("huge", file_built_from(text))
     expect run_command("swap huge stool s63 -o huge")

@@ -1,6 +1,7 @@
 import ./count
 import ./explode
 import ./model
+import ./samples { doublings }
 import ./source
 
 fn placing(lines: Str) -> List<PlacedPiece> {
@@ -9,16 +10,6 @@ fn placing(lines: Str) -> List<PlacedPiece> {
 
 fn spots(lines: Str) -> List<(Int, Int, Facing?)> {
   placing(lines).map(placed => (placed.pose.x, placed.pose.y, placed.facing()))
-}
-
-// Defines s0 with these lines, and each later symbol as two of the one before.
-fn doublings(bottom: Str, levels: Int) -> Text {
-  var text = "symbol s0\n{bottom}\nend\n"
-  for level in 1..=levels {
-    text.add("symbol s{level}\nplace s{level - 1}\nplace s{level - 1}\nend\n")
-  }
-
-  text
 }
 
 test "a mirror swaps left and right, before its placement's turn" {
