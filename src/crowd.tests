@@ -22,7 +22,7 @@ const reaches = [2500, 5000, 13_000, 13_000, 30_000, 100_000, 990_000]
 pub data Crowd { room: Room, areas: List<Area>, elements: List<Element> }
 
 // The room has no heap. Its numbers have up to three digits, and it may have any scale.
-pub fn drawn(seed: Int) -> Crowd {
+pub fn generated(seed: Int) -> Crowd {
   var rng = random.new(seed)
   reach = reaches[rng.below(reaches.size)]
   var text = "furniture peg round 1 Peg\nplace peg at {reach},{reach / 2}\n"

@@ -7,7 +7,8 @@ import ./plan { Name }
 import ./source
 import ./svg { Element, is_near, is_within, least }
 
-fn drawn(text: Str, allowance: overlap.Allowance = 0) -> List<Element> {
+// The elements of the drawing of this text.
+fn elements_of(text: Str, allowance: overlap.Allowance = 0) -> List<Element> {
   svg.elements(encode(Room(source.parse(text), allowance)))
 }
 
@@ -32,7 +33,7 @@ test "the furniture fills the page, whatever its size and wherever it stands" {
     "place a at -998000,5\nplace a at 998000,5",
     "place a at 0,-998000\nplace a at 998000,998000",
   )
-  shapes = shapes_in(drawn("furniture a {size}\n{lines}"))
+  shapes = shapes_in(elements_of("furniture a {size}\n{lines}"))
   all = bounds(shapes)
   expect is_within(all, paper.printable)
   expect all.width > 250.0 or all.height > 170.0
@@ -41,7 +42,8 @@ test "the furniture fills the page, whatever its size and wherever it stands" {
 
 test "a rectangle has a thick edge on the side that it faces, even beneath its twin" {
   turns = each(0..4)
-  elements = drawn("furniture a 400x400\nplace a turn {turns * 90}\nplace a turn {turns * 90 + 90}")
+  elements =
+    elements_of("furniture a 400x400\nplace a turn {turns * 90}\nplace a turn {turns * 90 + 90}")
   [first, second, one, other] =
     elements.filter(one => one.group == "pieces") else panic("two shapes, and then two thick edges")
   body = first.area()
@@ -61,13 +63,13 @@ test "a rectangle has a thick edge on the side that it faces, even beneath its t
 
 test "a thin screen or a small stand can still be seen" {
   shapes =
-    shapes_in(drawn("furniture a 6000x20\nfurniture b round 50\nplace a\nplace b at 0,30000"))
+    shapes_in(elements_of("furniture a 6000x20\nfurniture b round 50\nplace a\nplace b at 0,30000"))
   expect shapes.map(shape => shape.number("stroke-width")) == [0.2, 0.08]
 }
 
 test "larger pieces lie beneath smaller ones" {
   text = "furniture a 450x450\nfurniture b round 4000\nfurniture c 4000x4000\nfurniture d 9000x10\n"
-  shapes = shapes_in(drawn("{text}place a\nplace b\nplace c\nplace d"))
+  shapes = shapes_in(elements_of("{text}place a\nplace b\nplace c\nplace d"))
   scale = shapes[0].area().width / 4000.0
   expect shapes.map(shape => "{shape.tag} {(shape.area().width / scale).round()}")
     == ["rect 4000", "circle 4000", "rect 450", "rect 9000"]
@@ -87,7 +89,7 @@ fn are_apart(areas: [Area]) -> Bool {
 
 test "a number keeps off a smaller piece that stands on the middle of its own" {
   under = each("4000x4000", "round 1500")
-  elements = drawn("furniture a {under}\nfurniture b round 900\nplace a\nplace b")
+  elements = elements_of("furniture a {under}\nfurniture b round 900\nplace a\nplace b")
   [large, small] = shapes_in(elements).map(shape => shape.area()) else panic("two pieces")
   [first, second] = numbers_in(elements) else panic("two numbers")
   expect is_within(first, large) and is_within(second, small)
@@ -97,12 +99,12 @@ test "a number keeps off a smaller piece that stands on the middle of its own" {
 
 test "pieces that are stacked, or nearly, each show their number" {
   others = each("place a\n".repeat(11), "place a at 10,10", "place a at 200,0 turn 90")
-  numbers = numbers_in(drawn("furniture a 450x450\nplace a at 20000,0\nplace a\n{others}"))
+  numbers = numbers_in(elements_of("furniture a 450x450\nplace a at 20000,0\nplace a\n{others}"))
   expect numbers.size == 2 + others.count("place") and are_apart(numbers)
 }
 
 test "a piece that's too small for its number has it alongside, if it stands alone" {
-  elements = drawn("furniture a 50x50\nplace a at 0,30000\nplace a at 50000,0")
+  elements = elements_of("furniture a 50x50\nplace a at 0,30000\nplace a at 50000,0")
   numbers = numbers_in(elements)
   for at, shape in shapes_in(elements) {
     expect numbers[at].height > 1.4 and is_within(numbers[at], paper.printable)
@@ -111,12 +113,12 @@ test "a piece that's too small for its number has it alongside, if it stands alo
 
   // Beside a row of them, it wouldn't be clear whose number it is.
   row = List.filled_by(30, at => "place a at {50 * at},0\n").join("")
-  crowded = drawn("furniture a 50x50\n{row}place a at 90000,-9000")
+  crowded = elements_of("furniture a 50x50\n{row}place a at 90000,-9000")
   expect is_within(numbers_in(crowded)[15], shapes_in(crowded)[15].area())
 }
 
 test "a thin piece that's doubled still has both numbers alongside" {
-  elements = drawn("furniture a 3000x50\nplace a\nplace a at 10,10\nplace a at 20000,9000")
+  elements = elements_of("furniture a 3000x50\nplace a\nplace a at 10,10\nplace a at 20000,9000")
   numbers = numbers_in(elements)
   expect are_apart(numbers) and numbers.all(number => number.height > 1.4)
 }
@@ -147,7 +149,7 @@ fn expect_clear_numbers(crowded: Crowd) {
 test "in a room with no heap, no number covers another, and each is on or next to its piece" (
   seed: Int,
 ) {
-  expect_clear_numbers(crowd.drawn(seed))
+  expect_clear_numbers(crowd.generated(seed))
 }
 
 test "the numbers of the smallest pieces in the largest room aren't rounded onto each other" {
@@ -180,11 +182,11 @@ fn expect_clear_facings(crowded: Crowd) {
 test "every rectangle shows which way it faces, however thin or covered, and no mark hides a number" (
   seed: Int,
 ) {
-  expect_clear_facings(crowd.drawn(seed))
+  expect_clear_facings(crowd.generated(seed))
 }
 
 test "an arrow finds a gap along a thin piece that other arrows cross" {
-  expect_clear_facings(crowd.drawn(each(10_534, 8_388_660)))
+  expect_clear_facings(crowd.generated(each(10_534, 8_388_660)))
 
   // These face along their length.
   spots = """
@@ -213,7 +215,7 @@ test "only a rectangle whose thick edge can't be seen has an arrow" {
 test "the grid's labels tell where a piece stands, at a spacing that suits the room" {
   size = each(1, 451, 7000, 19_000, 30_000, 400_000)
   (x, y) = each((0, 0), (-799_123, 799_999), (799_999, -799_123))
-  elements = drawn("furniture a {size}x{size}\nplace a at {x},{y}")
+  elements = elements_of("furniture a {size}x{size}\nplace a at {x},{y}")
   piece = shapes_in(elements)[0].area()
   scale = piece.width / F64(size)
   grid_parts = elements.filter(one => one.group == "grid")
@@ -249,7 +251,7 @@ fn key_texts(elements: [Element]) -> List<Text> {
 }
 
 test "the key has the count's rows as typed, with their numbers, and the hidden layers" {
-  elements = drawn("""
+  elements = elements_of("""
     layer '<rain>' hidden
     layer band hidden
     furniture cake round 901 'Cake & <gifts>'
@@ -271,14 +273,14 @@ test "the key has the count's rows as typed, with their numbers, and the hidden 
 }
 
 test "with no pieces, the drawing says that no furniture is needed" {
-  expect key_texts(drawn("")) == ["No furniture is needed."]
-  expect key_texts(drawn("layer rain hidden\nfurniture a 1x1\nplace a on rain"))
+  expect key_texts(elements_of("")) == ["No furniture is needed."]
+  expect key_texts(elements_of("layer rain hidden\nfurniture a 1x1\nplace a on rain"))
     == ["No furniture is needed.", "Hidden layers, not counted: rain"]
 }
 
 test "any description that can be typed is kept whole" (description: Name, times: Little) {
   long = description.repeat(1 + 9 * times)
-  shown = key_texts(drawn("furniture a 1x1 {shlex.quote(long)}\nplace a"))[2]
+  shown = key_texts(elements_of("furniture a 1x1 {shlex.quote(long)}\nplace a"))[2]
 
   // XML has no way to write these two.
   expect shown == long.replace("\u{fffe}", "\u{fffd}").replace("\u{ffff}", "\u{fffd}")
@@ -294,7 +296,7 @@ test "the key is on the page, and clear of itself and the room, however much it 
     text.add("place f{row} at {x * row},{y * row}\n")
   }
 
-  elements = drawn(text)
+  elements = elements_of(text)
   lines = elements.filter(one => one.group == "key").flat_map(one => one.line_areas())
   floor = bounds(elements.filter(one => one.group == "grid" and one.tag == "line"))
   expect is_within(bounds(shapes_in(elements)), floor.inset(-0.001))
@@ -306,7 +308,7 @@ test "the key is on the page, and clear of itself and the room, however much it 
 const wedding: Str = embed "../examples/wedding.txt"
 
 test "every number of a wedding of 200 guests is in at least 7-point type, and apart from the rest" {
-  elements = drawn(wedding)
+  elements = elements_of(wedding)
   expect key_texts(elements).join("|").contains("|4-203|200|Gold chair|")
   expect elements.all(one => one.group != "numbers" or one.number("font-size") >= 7.0 * 25.4 / 72.0)
   expect are_apart(numbers_in(elements)) and not elements.any(one => one.is_red() or one.is_arrow())
@@ -331,8 +333,8 @@ test "a doubled chair or seat pads leave every number of the wedding readable" {
 test "a screen in the wedding plainly looks different once it's turned around" {
   screen = "{wedding}furniture screen 3000x50\nplace screen at 7000,13500"
   overlapping = each("", "place screen at 9000,13500\n")
-  one = svg.furniture_in(drawn("{screen}\n{overlapping}"))
-  other = svg.furniture_in(drawn("{screen} turn 180\n{overlapping}"))
+  one = svg.furniture_in(elements_of("{screen}\n{overlapping}"))
+  other = svg.furniture_in(elements_of("{screen} turn 180\n{overlapping}"))
   thin = one.first_where(part => part.is_shape() and part.area().height < 1.0)
   near = (thin else panic("it's drawn")).area().inset(-3.0)
   [before, after] =
