@@ -185,9 +185,53 @@ test "every rectangle shows which way it faces, however thin or covered, and no 
   expect_clear_facings(crowd.generated(seed))
 }
 
-test "an arrow finds a gap along a thin piece that other arrows cross" {
-  expect_clear_facings(crowd.generated(each(10_534, 8_388_660)))
+// A hundred pegs this far out. They set the scale, and give the other pieces numbers of three
+// digits.
+fn pegs_at(reach: Int) -> Text {
+  row = List.filled_by(99, at => "place peg at {-reach - 2 * at},{-reach / 2}\n")
+  "furniture peg round 1 Peg\nplace peg at {reach},{reach / 2}\n{row.join("")}"
+}
 
+test "screens and panels that cross each other all show which way they face" {
+  crossing = """
+    furniture screen 3000x50 Piece
+    furniture panel 3000x1 Piece
+    place screen at 0,0 turn 180
+    place screen at 100,450 turn 270
+    place screen at 0,25
+    place panel at -10,-450
+    place panel at -25,25 turn 270
+    place screen at 1,100 turn 180
+    place panel at 225,25 turn 90
+    place panel at -25,-225 turn 180
+    place screen at -900,1 turn 270
+    place screen at -225,-900 turn 180
+    place panel at 225,-225 turn 90
+    place screen at 0,450 turn 270
+    place screen at -450,0 turn 90
+    place screen at 1,-450
+    """
+  expect_clear_facings(crowd.of("{pegs_at(100_000)}{crossing}", 0))
+}
+
+test "a huddle of small pieces in the largest room all show which way they face" {
+  huddle = """
+    furniture stand 50x50 Piece
+    furniture chair 450x450 Piece
+    furniture pad 400x400 Piece
+    place stand at 25,0 turn 270
+    place chair at 0,-450 turn 180
+    place stand at 0,-100 turn 180
+    place pad at 100,0
+    place stand at 25,-900 turn 180
+    place stand at 0,10 turn 270
+    place chair at -900,0 turn 180
+    place chair at 0,0 turn 180
+    """
+  expect_clear_facings(crowd.of("{pegs_at(990_000)}{huddle}", 1_000_000))
+}
+
+test "an arrow finds a gap along a thin piece that other arrows cross" {
   // These face along their length.
   spots = """
     985,252/270 445,550/180 250,343/0 239,273/0 398,74/180 68,100/0 980,588/90 455,649/270
