@@ -27,13 +27,45 @@ const hall_sheet = """
 
   """
 
-// Runs the scene on a machine that has hall.txt, and the plan `hall` that's built from it.
-fn with_hall(scene: fn()) {
-  files: [(Str, [u8])] = [("hall.txt", hall)]
-  scenarios.run(main, autostart: false, files: files, () => {
-    expect run_command("build hall.txt -o hall") == CommandResult { stdout: hall_sheet }
+// Runs the scene on a machine that has these files, and no others.
+fn with_files(files: [(Str, [u8])], scene: fn()) {
+  scenarios.run(main, autostart: false, files: files, scene)
+}
+
+// Runs the scene on a machine that has this text as hall.txt, and the plan `hall` that's built from
+// it. `sheet` is the count that the build has to print.
+fn with_hall_from(text: Str, sheet: Str, scene: fn()) {
+  with_files([("hall.txt", text)], () => {
+    expect run_command("build hall.txt -o hall") == CommandResult { stdout: sheet }
     scene()
   })
+}
+
+fn with_hall(scene: fn()) { with_hall_from(hall, hall_sheet, scene) }
+
+// Also builds the plan `garden`, whose chair and pair differ from the hall's.
+fn with_garden(scene: fn()) {
+  with_hall(() => {
+    _ = build_plan("garden", hall.replace("450x450 'Gold chair'", "400x400 'Folding chair'"))
+    scene()
+  })
+}
+
+// Saves the text as NAME.txt, builds the plan NAME from it, and returns the count that's printed.
+fn build_plan(name: Str, text: Str) -> Text {
+  write_file("{name}.txt", text)
+  outcome = run_command("build {name}.txt -o {name}")
+  expect outcome.exit_code == 0 and outcome.stderr == ""
+  outcome.stdout
+}
+
+fn file_built_from(text: Str) -> List<u8> { plan_file.encode(source.parse(text)) }
+
+// The commands have to leave each of these files as it was, or still missing.
+fn expect_unchanged(files: [Str], commands: fn()) {
+  before = files.map(file => read_file_bytes(file))
+  commands()
+  expect files.map(file => read_file_bytes(file)) == before
 }
 
 fn refusal(message: Str) -> CommandResult {
@@ -59,15 +91,6 @@ test "show prints the plan, and numbers its placements" with scenarios {
 
       """
   )
-}
-
-// Also builds the plan `garden`, whose chair and pair differ from the hall's.
-fn with_garden(scene: fn()) {
-  with_hall(() => {
-    write_file("garden.txt", hall.replace("450x450 'Gold chair'", "400x400 'Folding chair'"))
-    expect run_command("build garden.txt -o garden").exit_code == 0
-    scene()
-  })
 }
 
 test "import merges what matches, renames what clashes and prints the new count" with scenarios {
@@ -111,8 +134,7 @@ test "import refuses what it can't do, and says when there was nothing to place"
     expect run_command("import hall garden --turn 45 -o hall").exit_code == 2
     expect run_command("import hall garden --at 5 -o hall").exit_code == 2
 
-    write_file("stock.txt", "furniture stool round 300")
-    expect run_command("build stock.txt -o stock").exit_code == 0
+    _ = build_plan("stock", "furniture stool round 300")
     expect run_command("import hall stock -o hall") == CommandResult {
       stdout: hall_sheet,
       stderr: "stock places nothing. To import one of its symbols, use --symbol\n",
@@ -122,10 +144,10 @@ test "import refuses what it can't do, and says when there was nothing to place"
 
 test "a mistyped layer refuses the import" with scenarios {
   with_garden(() => {
-    before = read_file_bytes("hall")
-    expect run_command("import hall garden --on rian -o hall")
-      == refusal("garden: neither plan has a layer named 'rian'")
-    expect read_file_bytes("hall") == before
+    expect_unchanged(["hall"], () => {
+      expect run_command("import hall garden --on rian -o hall")
+        == refusal("garden: neither plan has a layer named 'rian'")
+    })
   })
 }
 
@@ -145,13 +167,12 @@ test "an option that takes one value can't be given twice" with scenarios {
   )
 
   with_garden(() => {
-    before = read_file_bytes("hall")
-    expect run_command(arguments) == CommandResult {
-      exit_code: 2,
-      stderr: "floorplan: {option} was given twice (see --help)\n",
-    }
-
-    expect read_file_bytes("hall") == before and read_file_bytes("new") is none
+    expect_unchanged(["hall", "new"], () => {
+      expect run_command(arguments) == CommandResult {
+        exit_code: 2,
+        stderr: "floorplan: {option} was given twice (see --help)\n",
+      }
+    })
   })
 }
 
@@ -206,11 +227,10 @@ test "showing a layer counts what's on it, and hiding it again restores the plan
 
 test "one command hides some layers and shows others, and leaves the rest" with scenarios {
   with_hall(() => {
-    write_file(
-      "all.txt",
+    _ = build_plan(
+      "all",
       "layer a\nlayer b\nlayer c hidden\nlayer d hidden\nlayer e\nlayer f hidden",
     )
-    expect run_command("build all.txt -o all").exit_code == 0
     expect run_command("layers all --hide a --show c --hide b --show d -o all").exit_code == 0
     after = "layer a hidden\nlayer b hidden\nlayer c\nlayer d\nlayer e\nlayer f hidden\n"
     expect run_command("show all").stdout == after
@@ -244,33 +264,32 @@ test "a new layer is shown, and a purge removes it while nothing uses it" with s
 
 test "no layer is added by a command that has a wrong name in it" with scenarios {
   with_hall(() => {
-    before = read_file_bytes("hall")
-    expect run_command("layers hall --add late --{each("hide", "show")} ltae -o hall")
-      == refusal("hall: there's no layer named 'ltae'")
-    expect run_command("layers hall --add late --hide late --show late -o hall").exit_code == 2
-    for name in ["", " ", "a\nb"] {
-      expect run_command("layers hall --add late --add '{name}' -o hall").exit_code == 2
-    }
-
-    expect read_file_bytes("hall") == before
+    expect_unchanged(["hall"], () => {
+      expect run_command("layers hall --add late --{each("hide", "show")} ltae -o hall")
+        == refusal("hall: there's no layer named 'ltae'")
+      expect run_command("layers hall --add late --hide late --show late -o hall").exit_code == 2
+      for name in ["", " ", "a\nb"] {
+        expect run_command("layers hall --add late --add '{name}' -o hall").exit_code == 2
+      }
+    })
   })
 }
 
 test "bad input is refused, and the output is left as it was" with scenarios {
   with_hall(() => {
-    before = read_file_bytes("hall")
     write_file("loop.txt", "symbol a\nplace b\nend\nsymbol b\nplace a\nend")
     write_file("typo.txt", "\nplace chiar")
     write_file("torn", "VENUEFP1 and no more")
-    expect run_command("build loop.txt -o hall")
-      == refusal("loop.txt: the symbol 'a' contains itself: a > b > a")
-    expect run_command("build typo.txt -o new")
-      == refusal("typo.txt: line 2: there's no symbol named 'chiar'")
-    expect run_command("build none -o hall") == refusal("none: no such file or folder")
-    expect run_command("count hall.txt") == refusal("hall.txt: it isn't a floor plan file")
-    expect run_command("count torn") == refusal("torn: it's damaged")
-    expect run_command("build hall.txt").exit_code == 2
-    expect read_file_bytes("hall") == before and read_file_bytes("new") is none
+    expect_unchanged(["hall", "new"], () => {
+      expect run_command("build loop.txt -o hall")
+        == refusal("loop.txt: the symbol 'a' contains itself: a > b > a")
+      expect run_command("build typo.txt -o new")
+        == refusal("typo.txt: line 2: there's no symbol named 'chiar'")
+      expect run_command("build none -o hall") == refusal("none: no such file or folder")
+      expect run_command("count hall.txt") == refusal("hall.txt: it isn't a floor plan file")
+      expect run_command("count torn") == refusal("torn: it's damaged")
+      expect run_command("build hall.txt").exit_code == 2
+    })
   })
 }
 
@@ -298,11 +317,11 @@ test "only a plan is ever replaced" with scenarios {
 
 test "the empty output of a failed edit doesn't replace the plan" with scenarios {
   with_hall(() => {
-    before = read_file_bytes("hall")
     write_file("edited.txt", each("", "# The main hall\n\n   # place table\n"))
-    expect run_command("build edited.txt -o hall")
-      == refusal("edited.txt: the text is empty, so it won't replace hall")
-    expect read_file_bytes("hall") == before
+    expect_unchanged(["hall"], () => {
+      expect run_command("build edited.txt -o hall")
+        == refusal("edited.txt: the text is empty, so it won't replace hall")
+    })
   })
 }
 
@@ -342,8 +361,6 @@ fn Target.contents(self) -> List<u8>? {
   }
 }
 
-fn file_built_from(text: Str) -> List<u8> { plan_file.encode(source.parse(text)) }
-
 // A line that says nothing.
 type Filler = blank | spaces | comment(Name) | commented_out
 
@@ -364,7 +381,7 @@ test "any text replaces any plan, except that empty text never loses anything" (
   content = each("", "layer late", "furniture stool round 300", "symbol nook\nend", hall)
   lines = fillers.map(filler => filler.line()) + [content]
   text = if is_from_windows { "\u{feff}" + lines.join("\r\n") } else { lines.join("\n") }
-  scenarios.run(main, autostart: false, () => {
+  with_files([], () => {
     write_file("new.txt", text)
     if target.contents() is some(file) { write_file("out", file) }
     outcome = run_command("build new.txt -o out")
@@ -403,24 +420,20 @@ fn banquet_sheet(hidden: Str) -> Text {
 
 test "a plan outlasts empty text and a mistyped layer, and then takes a layer of its own"
     with scenarios {
-  files: [(Str, [u8])] = [
-    ("hall.txt", banquet),
-    ("empty.txt", ""),
-    ("comments.txt", "# The main hall\n\n   # place table\n"),
-  ]
-  scenarios.run(main, autostart: false, files: files, () => {
-    expect run_command("build hall.txt -o hall") == CommandResult { stdout: banquet_sheet("rain") }
-    before = read_file_bytes("hall")
-    for text in ["empty.txt", "comments.txt"] {
-      expect run_command("build {text} -o hall")
-        == refusal("{text}: the text is empty, so it won't replace hall")
-    }
+  with_hall_from(banquet, banquet_sheet("rain"), () => {
+    write_file("empty.txt", "")
+    write_file("comments.txt", "# The main hall\n\n   # place table\n")
+    expect_unchanged(["hall"], () => {
+      for text in ["empty.txt", "comments.txt"] {
+        expect run_command("build {text} -o hall")
+          == refusal("{text}: the text is empty, so it won't replace hall")
+      }
 
-    expect run_command("build empty.txt -o blank")
-      == CommandResult { stdout: "No furniture is needed.\n" }
-    expect run_command("import hall hall --symbol table --at 0,5000 --on rian -o hall")
-      == refusal("hall: neither plan has a layer named 'rian'")
-    expect read_file_bytes("hall") == before
+      expect run_command("build empty.txt -o blank")
+        == CommandResult { stdout: "No furniture is needed.\n" }
+      expect run_command("import hall hall --symbol table --at 0,5000 --on rian -o hall")
+        == refusal("hall: neither plan has a layer named 'rian'")
+    })
 
     expect run_command("layers hall --hide late --add late --add rain -o hall")
       == CommandResult { stdout: banquet_sheet("late, rain") }
@@ -623,11 +636,8 @@ test "after any commands, the saved plan and the printed count are the model's" 
   theirs: model.Recipe,
   steps: Steps,
 ) with scenarios {
-  files: [(Str, [u8])] = [
-    ("plan", plan_file.encode(ours.plan())),
-    ("other", plan_file.encode(theirs.plan())),
-  ]
-  scenarios.run(main, autostart: false, files: files, () => {
+  (our_file, their_file) = (plan_file.encode(ours.plan()), plan_file.encode(theirs.plan()))
+  with_files([("plan", our_file), ("other", their_file)], () => {
     var venue = Venue { pieces: model.all_pieces(ours.plan()), settings: ours.plan().layers }
     for step in steps {
       outcome = take_step(step, theirs.plan(), edit venue)
@@ -643,7 +653,7 @@ test "after any commands, the saved plan and the printed count are the model's" 
       if outcome.exit_code == 0 { expect outcome.stdout == printed }
     }
 
-    expect read_file_bytes("other") == plan_file.encode(theirs.plan())
+    expect read_file_bytes("other") == their_file
   })
 }
 
@@ -674,9 +684,8 @@ test "two commands on one plan act as if one ran after the other" (
 test "empty text doesn't replace a plan that another run has just saved" with scenarios {
   out = each("blank", "new")
   with_hall(() => {
-    write_file("empty.txt", "")
-    expect run_command("build empty.txt -o blank").exit_code == 0
-    check_concurrent("build empty.txt -o {out}", "build hall.txt -o {out}")
+    _ = build_plan("blank", "")
+    check_concurrent("build blank.txt -o {out}", "build hall.txt -o {out}")
   })
 }
 
@@ -735,24 +744,21 @@ const ballroom_rows = """
 
 test "a room is listed with its overlaps, and is drawn the same once it's broken up"
     with scenarios {
-  files: [(Str, [u8])] = [("room.txt", ballroom)]
-  scenarios.run(main, autostart: false, files: files, () => {
-    counted = CommandResult { stdout: ballroom_sheet }
-    expect run_command("build room.txt -o room.plan") == counted
-    expect run_command("draw room.plan -o room.svg")
+  with_hall_from(ballroom, ballroom_sheet, () => {
+    expect run_command("draw hall -o room.svg")
       == CommandResult { stdout: "{ballroom_rows}Overlapping pieces: 2, 4, 6, 7, 8\n" }
     strict = read_file_bytes("room.svg")
 
     tucked = CommandResult { stdout: "{ballroom_rows}Overlapping pieces: 6, 8\n" }
-    expect run_command("draw room.plan --allow 74 -o room.svg") == tucked
+    expect run_command("draw hall --allow 74 -o room.svg") == tucked
     expect read_file_bytes("room.svg") != strict
-    expect run_command("draw room.plan -o room.plan")
-      == refusal("room.plan: it isn't a drawing from this command, so it won't be replaced")
+    expect run_command("draw hall -o hall")
+      == refusal("hall: it isn't a drawing from this command, so it won't be replaced")
 
-    expect run_command("explode room.plan 2 -o parts.plan") == counted
-    expect run_command("draw parts.plan --allow 74 -o parts.svg") == tucked
+    expect run_command("explode hall 2 -o parts") == CommandResult { stdout: ballroom_sheet }
+    expect run_command("draw parts --allow 74 -o parts.svg") == tucked
     expect read_file_bytes("parts.svg") == read_file_bytes("room.svg")
-    expect run_command("draw room.plan --allow 75 -o room.svg").stdout == ballroom_rows
+    expect run_command("draw hall --allow 75 -o room.svg").stdout == ballroom_rows
   })
 }
 
@@ -764,21 +770,19 @@ test "a plan with too many pieces, or one too far out, isn't drawn" with scenari
   }
 
   with_hall(() => {
-    write_file("arena.txt", arena)
-    write_file("far.txt", "furniture ring round 3\nplace ring at 0,-999999")
-    expect run_command("build arena.txt -o arena").stdout
+    expect build_plan("arena", arena)
       == " Count  Furniture   Size\n10,001  Gold chair  450 x 450 mm\n"
-    expect run_command("build far.txt -o far").exit_code == 0
+    _ = build_plan("far", "furniture ring round 3\nplace ring at 0,-999999")
     expect run_command("draw hall -o old.svg").exit_code == 0
 
     out = each("old.svg", "new.svg")
-    before = read_file_bytes(out)
-    expect run_command("draw arena -o {out}")
-      == refusal("arena: it has more than 10000 pieces, which is too many to draw")
-    expect run_command("draw far -o {out}") == refusal(
-      "far: a piece reaches more than 1000000 mm from 0,0 along x or y, which is too far to draw"
-    )
-    expect read_file_bytes(out) == before
+    expect_unchanged([out], () => {
+      expect run_command("draw arena -o {out}")
+        == refusal("arena: it has more than 10000 pieces, which is too many to draw")
+      expect run_command("draw far -o {out}") == refusal(
+        "far: a piece reaches more than 1000000 mm from 0,0 along x or y, which is too far to draw"
+      )
+    })
   })
 }
 
@@ -788,10 +792,10 @@ test "a drawing replaces only an empty file or a drawing, and no plan replaces i
     write_file("torn", "VENUEFP1 and no more")
     write_file("blank", "\n")
     for out in ["hall", "garden", "hall.txt", "logo.svg", "torn", "blank"] {
-      before = read_file_bytes(out)
-      expect run_command("draw hall -o {out}")
-        == refusal("{out}: it isn't a drawing from this command, so it won't be replaced")
-      expect read_file_bytes(out) == before
+      expect_unchanged([out], () => {
+        expect run_command("draw hall -o {out}")
+          == refusal("{out}: it isn't a drawing from this command, so it won't be replaced")
+      })
     }
 
     write_file("empty", "")
@@ -883,14 +887,7 @@ const reception_sheet = """
 
   """
 
-// Runs the scene on a machine that has the plan `hall`, built from `reception`.
-fn with_reception(scene: fn()) {
-  files: [(Str, [u8])] = [("hall.txt", reception)]
-  scenarios.run(main, autostart: false, files: files, () => {
-    expect run_command("build hall.txt -o hall") == CommandResult { stdout: reception_sheet }
-    scene()
-  })
-}
+fn with_reception(scene: fn()) { with_hall_from(reception, reception_sheet, scene) }
 
 test "swap changes every chair, hidden or not, and then has nothing to swap" with scenarios {
   dry = """
@@ -914,10 +911,11 @@ test "swap changes every chair, hidden or not, and then has nothing to swap" wit
 
       """
 
-    before = read_file_bytes("white")
-    expect run_command("swap white chair throne -o white")
-      == CommandResult { stdout: dry, stderr: "nothing to swap\n" }
-    expect read_file_bytes("white") == before
+    expect_unchanged(["white"], () => {
+      expect run_command("swap white chair throne -o white")
+        == CommandResult { stdout: dry, stderr: "nothing to swap\n" }
+    })
+
     expect run_command("purge white -o white").stderr.starts_with("removed the symbol 'chair'\n")
   })
 }
@@ -971,22 +969,22 @@ test "with nothing to swap, the plan is still saved" with scenarios {
 test "a swap that's refused says why, and changes no file" with scenarios {
   out = each("hall", "new")
   with_reception(() => {
-    before = read_file_bytes(out)
-    for names, message in Map.of_pairs([
-      ("chair White", "there's no symbol named 'White'"),
-      ("'Gold chair' white", "there's no symbol named 'Gold chair'"),
-      ("sofa sofa", "there's no symbol named 'sofa'"),
-      ("chair ''", "there's no symbol named ''"),
-      ("chair table", "'table' contains 'chair', so the swap would make it contain itself"),
-    ]) {
-      expect run_command("swap hall {names} -o {out}") == refusal("hall: {message}")
-    }
+    expect_unchanged([out, "hall.txt"], () => {
+      for names, message in Map.of_pairs([
+        ("chair White", "there's no symbol named 'White'"),
+        ("'Gold chair' white", "there's no symbol named 'Gold chair'"),
+        ("sofa sofa", "there's no symbol named 'sofa'"),
+        ("chair ''", "there's no symbol named ''"),
+        ("chair table", "'table' contains 'chair', so the swap would make it contain itself"),
+      ]) {
+        expect run_command("swap hall {names} -o {out}") == refusal("hall: {message}")
+      }
 
-    expect run_command("swap hall chair white -o hall.txt")
-      == refusal("hall.txt: it isn't a floor plan file, so it won't be replaced")
-    expect run_command("swap hall chair -o {out}").exit_code == 2
-    expect run_command("swap hall chair white").exit_code == 2
-    expect read_file_bytes(out) == before and read_file("hall.txt") == reception
+      expect run_command("swap hall chair white -o hall.txt")
+        == refusal("hall.txt: it isn't a floor plan file, so it won't be replaced")
+      expect run_command("swap hall chair -o {out}").exit_code == 2
+      expect run_command("swap hall chair white").exit_code == 2
+    })
   })
 }
 
@@ -1045,9 +1043,8 @@ fn sheet_with_wing(gold_chairs: Int, thrones: Int) -> Text {
 
 test "a wing that's imported twice keeps its symbols apart, so a swap finds both VIP seats"
     with scenarios {
-  files: [(Str, [u8])] = [("hall.txt", white_hall), ("wing.txt", gold_wing)]
-  scenarios.run(main, autostart: false, files: files, () => {
-    expect run_command("build hall.txt -o hall").stdout == """
+  with_files([], () => {
+    expect build_plan("hall", white_hall) == """
       Count  Furniture    Size
           2  Screen       3000 x 50 mm
           1  Seat pad     400 x 400 mm
@@ -1055,7 +1052,7 @@ test "a wing that's imported twice keeps its symbols apart, so a swap finds both
       Hidden layers, not counted: rain
 
       """
-    expect run_command("build wing.txt -o wing").stdout == """
+    expect build_plan("wing", gold_wing) == """
       Count  Furniture   Size
           3  Gold chair  450 x 450 mm
           1  Throne      700 x 700 mm
@@ -1110,13 +1107,15 @@ test "a wing that's imported twice keeps its symbols apart, so a swap finds both
       == CommandResult { stdout: sheet_with_wing(4, 4), stderr: "swapped 'vip-2' for 'throne'\n" }
 
     // The spare is never placed, and its guest is hidden, but it would still contain itself.
-    expect run_expecting(false, "swap hall guest spare", "hall").stderr.contains("itself")
+    expect_unchanged(["hall"], () => {
+      expect run_command("swap hall guest spare -o hall")
+        == refusal("hall: 'spare' contains 'guest', so the swap would make it contain itself")
+    })
   })
 }
 
 test "a hall has six readable numbers, and screens that visibly face opposite ways" with scenarios {
-  files: [(Str, [u8])] = [("hall", file_built_from(white_hall))]
-  scenarios.run(main, autostart: false, files: files, () => {
+  with_files([("hall", file_built_from(white_hall))], () => {
     expect run_command("draw hall -o hall.svg") == CommandResult {
       stdout: """
         Piece      X      Y  Faces  Furniture    Size
@@ -1149,8 +1148,7 @@ test "a hall has six readable numbers, and screens that visibly face opposite wa
 
 test "furniture overlaps a marquee, but not in a copy that hides it" with scenarios {
   text = "{hall}\nlayer marquee\nplace tent on marquee"
-  files: [(Str, [u8])] = [("party", file_built_from(text))]
-  scenarios.run(main, autostart: false, files: files, () => {
+  with_files([("party", file_built_from(text))], () => {
     expect run_command("layers party --hide marquee -o copy").exit_code == 0
     expect run_command("draw copy -o copy.svg").stdout.ends_with("not counted: marquee, rain\n")
     expect run_command("draw party -o party.svg").stdout.ends_with("Overlapping pieces: 1, 2, 3\n")
@@ -1207,27 +1205,20 @@ const hidden_loop = """
 
 test "a mirrored import is broken up and purged, and outlasts text that contains itself"
     with scenarios {
-  files: [(Str, [u8])] = [("hall.txt", hall_with_a_row), ("loop.txt", hidden_loop)]
-  scenarios.run(main, autostart: false, files: files, () => {
-    write_file("garden.txt", garden_in_any_order.replace("\n", "\r\n"))
-    expect run_command("build hall.txt -o hall") == CommandResult {
-      stdout: """
-        Count  Furniture      Size
-            2  Banquet table  1800 x 750 mm
-            2  Gold chair     450 x 450 mm
-        Hidden layers, not counted: rain
+  with_files([("loop.txt", hidden_loop)], () => {
+    expect build_plan("hall", hall_with_a_row) == """
+      Count  Furniture      Size
+          2  Banquet table  1800 x 750 mm
+          2  Gold chair     450 x 450 mm
+      Hidden layers, not counted: rain
 
-        """,
-    }
+      """
+    expect build_plan("garden", garden_in_any_order.replace("\n", "\r\n")) == """
+      Count  Furniture      Size
+          2  Banquet table  1800 x 750 mm
+          1  Folding chair  400 x 420 mm
 
-    expect run_command("build garden.txt -o garden") == CommandResult {
-      stdout: """
-        Count  Furniture      Size
-            2  Banquet table  1800 x 750 mm
-            1  Folding chair  400 x 420 mm
-
-        """,
-    }
+      """
 
     both = """
       Count  Furniture      Size
@@ -1270,10 +1261,11 @@ test "a mirrored import is broken up and purged, and outlasts text that contains
         """,
     }
 
-    before = read_file_bytes("hall")
-    expect run_command("build loop.txt -o hall")
-      == refusal("loop.txt: the symbol 'row' contains itself: row > table > row")
-    expect read_file_bytes("hall") == before
+    expect_unchanged(["hall"], () => {
+      expect run_command("build loop.txt -o hall")
+        == refusal("loop.txt: the symbol 'row' contains itself: row > table > row")
+    })
+
     expect run_command("count hall") == CommandResult { stdout: both }
   })
 }
