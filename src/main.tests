@@ -5,10 +5,10 @@ import server/scenarios {
 }
 import ./model { Standing }
 import ./plan { Visibility }
-import ./samples { doublings }
+import ./samples { doublings, white_hall }
 import ./svg
 
-const hall = """
+pub const hall = """
   layer rain hidden
   furniture chair 450x450 'Gold chair'
   furniture tent 6000x6000 Tent
@@ -20,7 +20,7 @@ const hall = """
   place tent on rain
   """
 
-const hall_sheet = """
+pub const hall_sheet = """
   Count  Furniture   Size
       2  Gold chair  450 x 450 mm
   Hidden layers, not counted: rain
@@ -28,23 +28,23 @@ const hall_sheet = """
   """
 
 // Runs the scene on a machine that has these files, and no others.
-fn with_files(files: [(Str, [u8])], scene: fn()) {
+pub fn with_files(files: [(Str, [u8])], scene: fn()) {
   scenarios.run(main, autostart: false, files: files, scene)
 }
 
 // Runs the scene on a machine that has this text as hall.txt, and the plan `hall` that's built from
 // it. `sheet` is the count that the build has to print.
-fn with_hall_from(text: Str, sheet: Str, scene: fn()) {
+pub fn with_hall_from(text: Str, sheet: Str, scene: fn()) {
   with_files([("hall.txt", text)], () => {
     expect run_command("build hall.txt -o hall") == CommandResult { stdout: sheet }
     scene()
   })
 }
 
-fn with_hall(scene: fn()) { with_hall_from(hall, hall_sheet, scene) }
+pub fn with_hall(scene: fn()) { with_hall_from(hall, hall_sheet, scene) }
 
 // Also builds the plan `garden`, whose chair and pair differ from the hall's.
-fn with_garden(scene: fn()) {
+pub fn with_garden(scene: fn()) {
   with_hall(() => {
     _ = build_plan("garden", hall.replace("450x450 'Gold chair'", "400x400 'Folding chair'"))
     scene()
@@ -52,23 +52,23 @@ fn with_garden(scene: fn()) {
 }
 
 // Saves the text as NAME.txt, builds the plan NAME from it, and returns the count that's printed.
-fn build_plan(name: Str, text: Str) -> Text {
+pub fn build_plan(name: Str, text: Str) -> Text {
   write_file("{name}.txt", text)
   outcome = run_command("build {name}.txt -o {name}")
   expect outcome.exit_code == 0 and outcome.stderr == ""
   outcome.stdout
 }
 
-fn file_built_from(text: Str) -> List<u8> { plan_file.encode(source.parse(text)) }
+pub fn file_built_from(text: Str) -> List<u8> { plan_file.encode(source.parse(text)) }
 
 // The commands have to leave each of these files as it was, or still missing.
-fn expect_unchanged(files: [Str], commands: fn()) {
+pub fn expect_unchanged(files: [Str], commands: fn()) {
   before = files.map(file => read_file_bytes(file))
   commands()
   expect files.map(file => read_file_bytes(file)) == before
 }
 
-fn refusal(message: Str) -> CommandResult {
+pub fn refusal(message: Str) -> CommandResult {
   CommandResult { exit_code: 1, stderr: "floorplan: {message}\n" }
 }
 
@@ -91,71 +91,6 @@ test "show prints the plan, and numbers its placements" with scenarios {
 
       """
   )
-}
-
-test "import merges what matches, renames what clashes and prints the new count" with scenarios {
-  with_garden(
-    () => expect run_command("import hall garden -o both") == CommandResult {
-      stdout: """
-        Count  Furniture      Size
-            2  Folding chair  400 x 400 mm
-            2  Gold chair     450 x 450 mm
-        Hidden layers, not counted: rain
-
-        """,
-      stderr: """
-        renamed 'chair' to 'chair-2'
-        merged 'tent' with the matching 'tent'
-        renamed 'pair' to 'pair-2'
-
-        """,
-    }
-  )
-}
-
-test "import places one symbol where it's told to" with scenarios {
-  with_garden(() => {
-    expect run_command("layers hall --add late -o hall").exit_code == 0
-    options = "--symbol pair --at -5,7 --turn -90 --mirror --on late --on rain"
-    expect run_command("import hall garden {options} -o hall").exit_code == 0
-    expect run_command("show hall").stdout
-      .ends_with("place pair-2 at -5,7 mirror turn 270 on late on rain  # 3\n")
-  })
-}
-
-test "import refuses what it can't do, and says when there was nothing to place" with scenarios {
-  with_garden(() => {
-    expect run_command("import hall garden --symbol sofa -o hall")
-      == refusal("garden: there's no symbol named 'sofa'")
-    expect run_command("import hall garden -o ./garden")
-      == refusal("garden: it's the plan that's imported from, so it won't be replaced")
-    expect run_command("import hall garden --at {Int.max_value()},0 -o hall")
-      == refusal("garden: a part's position wouldn't fit in a 64-bit number")
-    expect run_command("import hall garden --turn 45 -o hall").exit_code == 2
-    expect run_command("import hall garden --at 5 -o hall").exit_code == 2
-
-    _ = build_plan("stock", "furniture stool round 300")
-    expect run_command("import hall stock -o hall") == CommandResult {
-      stdout: hall_sheet,
-      stderr: "stock places nothing. To import one of its symbols, use --symbol\n",
-    }
-  })
-}
-
-test "a mistyped layer refuses the import" with scenarios {
-  with_garden(() => {
-    expect_unchanged(["hall"], () => {
-      expect run_command("import hall garden --on rian -o hall")
-        == refusal("garden: neither plan has a layer named 'rian'")
-    })
-  })
-}
-
-test "a plan can be imported into itself, in place" with scenarios {
-  with_hall(() => {
-    expect run_command("import hall ./hall --at 9,9 -o hall").exit_code == 0
-    expect run_command("count hall").stdout == hall_sheet.replace("2  Gold", "4  Gold")
-  })
 }
 
 test "an option that takes one value can't be given twice" with scenarios {
@@ -850,268 +785,6 @@ test "whatever fails, the saved drawing is the old one or the new one" with scen
 test "a drawing doesn't replace a plan that another run has just saved" with scenarios {
   other = each("build garden.txt -o new", "draw garden -o new", "layers hall --show rain -o hall")
   with_garden(() => check_concurrent("draw hall -o new", other))
-}
-
-const reception = """
-  layer rain hidden
-  furniture chair 450x450 'Gold chair'
-  furniture throne 450x450 'Gold chair'
-  furniture ring round 1200 'Round table'
-  symbol pair
-    place chair at -900,0 turn 270
-    place chair at 900,0 turn 90
-  end
-  symbol table
-    place ring
-    place pair
-  end
-  furniture white 400x420 'White chair'
-  furniture top 1800x750 'Long table'
-  furniture parasol round 300 Parasol
-  symbol long
-    place top
-    place white at 500,-600
-    place parasol at 1200,0 on rain
-  end
-  place table at 2000,2000
-  place table at 6000,2000 mirror turn 90
-  place chair at 0,5000 on rain
-  place throne at 4000,5000 turn 180
-  """
-
-const reception_sheet = """
-  Count  Furniture    Size
-      5  Gold chair   450 x 450 mm
-      2  Round table  1200 mm round
-  Hidden layers, not counted: rain
-
-  """
-
-fn with_reception(scene: fn()) { with_hall_from(reception, reception_sheet, scene) }
-
-test "swap changes every chair, hidden or not, and then has nothing to swap" with scenarios {
-  dry = """
-    Count  Furniture    Size
-        1  Gold chair   450 x 450 mm
-        2  Round table  1200 mm round
-        4  White chair  400 x 420 mm
-    Hidden layers, not counted: rain
-
-    """
-
-  with_reception(() => {
-    expect run_command("swap hall chair white -o white")
-      == CommandResult { stdout: dry, stderr: "swapped 'chair' for 'white'\n" }
-    expect read_file_bytes("hall") == file_built_from(reception)
-    expect run_command("layers white --show rain -o wet").stdout == """
-      Count  Furniture    Size
-          1  Gold chair   450 x 450 mm
-          2  Round table  1200 mm round
-          5  White chair  400 x 420 mm
-
-      """
-
-    expect_unchanged(["white"], () => {
-      expect run_command("swap white chair throne -o white")
-        == CommandResult { stdout: dry, stderr: "nothing to swap\n" }
-    })
-
-    expect run_command("purge white -o white").stderr.starts_with("removed the symbol 'chair'\n")
-  })
-}
-
-test "a group that's swapped in stands where the old one stood" with scenarios {
-  with_reception(() => {
-    expect run_command("swap hall table long -o hall") == CommandResult {
-      stdout: """
-        Count  Furniture    Size
-            1  Gold chair   450 x 450 mm
-            2  Long table   1800 x 750 mm
-            2  White chair  400 x 420 mm
-        Hidden layers, not counted: rain
-
-        """,
-      stderr: "swapped 'table' for 'long'\n",
-    }
-
-    expect run_command("draw hall -o hall.svg").stdout == """
-      Piece     X     Y  Faces  Furniture    Size
-          1  4000  5000  down   Gold chair   450 x 450 mm
-          2  2000  2000  up     Long table   1800 x 750 mm
-          3  6000  2000  left   Long table   1800 x 750 mm
-          4  6600  1500  left   White chair  400 x 420 mm
-          5  2500  1400  up     White chair  400 x 420 mm
-      Hidden layers, not counted: rain
-
-      """
-  })
-}
-
-test "a swap that leaves the count the same is still a swap" with scenarios {
-  (old_name, new_name) = each(("chair", "throne"), ("parasol", "ring"))
-  with_reception(
-    () => expect run_command("swap hall {old_name} {new_name} -o hall") == CommandResult {
-      stdout: reception_sheet,
-      stderr: "swapped '{old_name}' for '{new_name}'\n",
-    }
-  )
-}
-
-test "with nothing to swap, the plan is still saved" with scenarios {
-  out = each("hall", "new")
-  with_reception(() => {
-    expect run_command("swap hall {each("table table", "long table")} -o {out}")
-      == CommandResult { stdout: reception_sheet, stderr: "nothing to swap\n" }
-    expect read_file_bytes(out) == file_built_from(reception)
-  })
-}
-
-test "a swap that's refused says why, and changes no file" with scenarios {
-  out = each("hall", "new")
-  with_reception(() => {
-    expect_unchanged([out, "hall.txt"], () => {
-      for names, message in Map.of_pairs([
-        ("chair White", "there's no symbol named 'White'"),
-        ("'Gold chair' white", "there's no symbol named 'Gold chair'"),
-        ("sofa sofa", "there's no symbol named 'sofa'"),
-        ("chair ''", "there's no symbol named ''"),
-        ("chair table", "'table' contains 'chair', so the swap would make it contain itself"),
-      ]) {
-        expect run_command("swap hall {names} -o {out}") == refusal("hall: {message}")
-      }
-
-      expect run_command("swap hall chair white -o hall.txt")
-        == refusal("hall.txt: it isn't a floor plan file, so it won't be replaced")
-      expect run_command("swap hall chair -o {out}").exit_code == 2
-      expect run_command("swap hall chair white").exit_code == 2
-    })
-  })
-}
-
-test "a swap that would make a plan too large to count isn't saved" with scenarios {
-  text = "furniture peg 1x1\nfurniture stool round 300\nplace stool\n{doublings("place peg", 63)}"
-  with_hall(() => {
-    write_file("huge", file_built_from(text))
-    expect run_command("swap huge stool s63 -o huge")
-      == refusal("something is placed more than 9,223,372,036,854,775,807 times")
-    expect read_file_bytes("huge") == file_built_from(text)
-    expect run_command("swap huge stool s62 -o huge").exit_code == 0
-  })
-}
-
-const white_hall = """
-  layer rain hidden
-  furniture guest 450x450 'White chair'
-  furniture vip 450x450 'White chair'
-  furniture pad 400x400 'Seat pad'
-  furniture screen 3000x50 Screen
-  symbol spare
-    place guest on rain
-  end
-  place guest at 1000,500
-  place guest at 1010,500
-  place vip at 25000,500
-  place pad at 25000,500
-  place screen at 7000,13500
-  place screen at 19000,13500 turn 180
-  """
-
-const gold_wing = """
-  furniture guest-2 450x450 'Gold chair'
-  furniture guest 450x450 'Gold chair'
-  furniture vip 450x450 'Gold chair'
-  furniture throne 700x700 Throne
-  place guest-2 at 0,0
-  place guest at 1000,0
-  place vip at 2000,0
-  place throne at 3000,0
-  """
-
-// The crew's sheet for the white hall, once it has this many of the wing's pieces.
-fn sheet_with_wing(gold_chairs: Int, thrones: Int) -> Text {
-  """
-    Count  Furniture    Size
-        {gold_chairs}  Gold chair   450 x 450 mm
-        2  Screen       3000 x 50 mm
-        1  Seat pad     400 x 400 mm
-        {thrones}  Throne       700 x 700 mm
-        3  White chair  450 x 450 mm
-    Hidden layers, not counted: rain
-
-    """
-}
-
-test "a wing that's imported twice keeps its symbols apart, so a swap finds both VIP seats"
-    with scenarios {
-  with_files([], () => {
-    expect build_plan("hall", white_hall) == """
-      Count  Furniture    Size
-          2  Screen       3000 x 50 mm
-          1  Seat pad     400 x 400 mm
-          3  White chair  450 x 450 mm
-      Hidden layers, not counted: rain
-
-      """
-    expect build_plan("wing", gold_wing) == """
-      Count  Furniture   Size
-          3  Gold chair  450 x 450 mm
-          1  Throne      700 x 700 mm
-
-      """
-    expect run_command("import hall wing --at 10000,4000 -o hall") == CommandResult {
-      stdout: sheet_with_wing(3, 1),
-      stderr: "renamed 'guest' to 'guest-3'\nrenamed 'vip' to 'vip-2'\n",
-    }
-
-    expect run_command("import hall wing --at 10000,6000 -o hall") == CommandResult {
-      stdout: sheet_with_wing(6, 2),
-      stderr: """
-        merged 'guest-2' with the matching 'guest-2'
-        merged 'guest' with the matching 'guest-3'
-        merged 'vip' with the matching 'vip-2'
-        merged 'throne' with the matching 'throne'
-
-        """,
-    }
-
-    expect run_command("show hall").stdout == """
-      layer rain hidden
-      furniture guest 450x450 'White chair'
-      furniture vip 450x450 'White chair'
-      furniture pad 400x400 'Seat pad'
-      furniture screen 3000x50 Screen
-      symbol spare
-        place guest at 0,0 on rain
-      end
-      furniture guest-2 450x450 'Gold chair'
-      furniture guest-3 450x450 'Gold chair'
-      furniture vip-2 450x450 'Gold chair'
-      furniture throne 700x700 Throne
-      place guest at 1000,500  # 1
-      place guest at 1010,500  # 2
-      place vip at 25000,500  # 3
-      place pad at 25000,500  # 4
-      place screen at 7000,13500  # 5
-      place screen at 19000,13500 turn 180  # 6
-      place guest-2 at 10000,4000  # 7
-      place guest-3 at 11000,4000  # 8
-      place vip-2 at 12000,4000  # 9
-      place throne at 13000,4000  # 10
-      place guest-2 at 10000,6000  # 11
-      place guest-3 at 11000,6000  # 12
-      place vip-2 at 12000,6000  # 13
-      place throne at 13000,6000  # 14
-
-      """
-    expect run_command("swap hall vip-2 throne -o hall")
-      == CommandResult { stdout: sheet_with_wing(4, 4), stderr: "swapped 'vip-2' for 'throne'\n" }
-
-    // The spare is never placed, and its guest is hidden, but it would still contain itself.
-    expect_unchanged(["hall"], () => {
-      expect run_command("swap hall guest spare -o hall")
-        == refusal("hall: 'spare' contains 'guest', so the swap would make it contain itself")
-    })
-  })
 }
 
 test "a hall has six readable numbers, and screens that visibly face opposite ways" with scenarios {
