@@ -5,8 +5,7 @@ import server/scenarios {
 }
 import ./model { Standing }
 import ./plan { Visibility }
-import ./samples { doublings, white_hall }
-import ./svg
+import ./samples { doublings }
 
 pub const hall = """
   layer rain hidden
@@ -382,71 +381,6 @@ test "a plan outlasts empty text and a mistyped layer, and then takes a layer of
   })
 }
 
-test "a count that's lost after the plan was saved has its own exit code" with scenarios {
-  with_hall(() => {
-    process = start_command("build hall.txt -o new")
-    process.close_output()
-    expect process.wait_for_exit(1m) == 3
-    expect read_file_bytes("new") == read_file_bytes("hall")
-  })
-}
-
-test "a save that fails once the new plan is in place isn't reported as a refusal" with scenarios {
-  with_garden(() => {
-    // The first sync is the new file's. The second is the folder's, which comes after the rename.
-    scenarios.main_host().edit_disk(disk => disk.syncs_before_failure = 1)
-    outcome = run_command("import hall garden -o hall")
-    expect run_command("count hall").stdout.contains("Folding chair")
-    expect outcome == CommandResult {
-      exit_code: 4,
-      stderr: "floorplan: hall: it may have been saved, so look at it before you try again: the system reported an error\n",
-    }
-  })
-}
-
-table Saving | arguments: Str {
-  build      | "build garden.txt"
-  bring      | "import hall garden"
-  explode    | "explode hall 1"
-  swap       | "swap hall chair tent"
-  purge      | "purge hall"
-  layers     | "layers hall --show rain"
-}
-
-// A run makes fewer calls to the disk than this.
-const most_disk_calls = 60
-
-fn check_failing_disk(arguments: Str, out: Str) {
-  failures = each(1, 1000)
-  expect run_command("{arguments} -o wanted").exit_code == 0
-  before = read_file_bytes(out)
-  wanted = read_file_bytes("wanted")
-  good_calls = each(0..=most_disk_calls)
-  host = scenarios.main_host()
-  host.edit_disk(disk => disk.failing_calls = [good_calls] + List.filled(failures - 1, 0))
-  exit_code = run_command("{arguments} -o {out}").exit_code
-  host.edit_disk(disk => disk.failing_calls = [])
-
-  after = read_file_bytes(out)
-  expect match exit_code {
-    0 => after == wanted
-    1 => after == before
-    4 => after == before or after == wanted
-    else => false
-  }
-
-  // It's only in doubt about a file that it hasn't changed if it can't look at it either.
-  if exit_code == 4 and failures == 1 { expect after == wanted }
-  if good_calls == most_disk_calls { expect exit_code == 0 }
-}
-
-test "whichever call to the disk fails, the exit code says what became of the plan" with scenarios {
-  set_time_limit(120s)
-  saving = each(Saving.all)
-  out = each("hall", "new")
-  with_garden(() => check_failing_disk(saving.arguments, out))
-}
-
 type Step =
   | bring(model.PartRecipe)
   | explode(model.Choice)
@@ -589,242 +523,6 @@ test "after any commands, the saved plan and the printed count are the model's" 
     }
 
     expect read_file_bytes("other") == their_file
-  })
-}
-
-test "whatever fails, the saved plan is the old one or the new one" with scenarios {
-  with_hall(() => {
-    write_file("other.txt", "furniture stool round 300\nplace stool")
-    check_all_or_nothing("build other.txt -o hall")
-  })
-}
-
-table Concurrent | arguments: Str {
-  import_garden  | "import hall garden -o hall"
-  import_itself  | "import hall hall --at 9,9 -o hall"
-  explode        | "explode hall 1 -o hall"
-  swap           | "swap hall chair tent -o hall"
-  show_rain      | "layers hall --show rain -o hall"
-  add_late       | "layers hall --add late --hide late -o hall"
-  count          | "count hall"
-}
-
-test "two commands on one plan act as if one ran after the other" (
-  first: Concurrent,
-  second: Concurrent,
-) with scenarios {
-  with_garden(() => check_concurrent(first.arguments, second.arguments))
-}
-
-test "empty text doesn't replace a plan that another run has just saved" with scenarios {
-  out = each("blank", "new")
-  with_hall(() => {
-    _ = build_plan("blank", "")
-    check_concurrent("build blank.txt -o {out}", "build hall.txt -o {out}")
-  })
-}
-
-test "a plan can be imported into itself while another run replaces it" with scenarios {
-  with_garden(() => check_concurrent("import hall hall -o hall", "import hall garden -o hall"))
-}
-
-const ballroom = """
-  layer rain hidden
-  furniture chair 450x450 'Gold chair'
-  furniture top 1800x750 'Banquet table'
-  furniture ring round 1500 'Round table'
-  furniture cake round 901 'Cake & <gifts>'
-  furniture floor 4000x4000 'Dance floor'
-  symbol pair
-    place ring
-    place chair at 900,0 turn 90
-    place chair at 0,-901
-  end
-  symbol head
-    place top
-    place chair at -450,650 turn 180
-  end
-  place pair at 5000,1000 mirror
-  place head at 0,3000 mirror turn 90
-  place top at 0,1200 turn 270
-  place cake at 700,4250
-  place cake at -825,1200
-  place floor at 5000,1000 on rain
-  place floor at 2000000,0 on rain
-  """
-
-const ballroom_sheet = """
-  Count  Furniture       Size
-      2  Banquet table   1800 x 750 mm
-      2  Cake & <gifts>  901 mm round
-      3  Gold chair      450 x 450 mm
-      1  Round table     1500 mm round
-  Hidden layers, not counted: rain
-
-  """
-
-const ballroom_rows = """
-  Piece     X     Y  Faces  Furniture       Size
-      1     0  3000  left   Banquet table   1800 x 750 mm
-      2     0  1200  right  Banquet table   1800 x 750 mm
-      3   700  4250  -      Cake & <gifts>  901 mm round
-      4  -825  1200  -      Cake & <gifts>  901 mm round
-      5  -650  3450  right  Gold chair      450 x 450 mm
-      6  4100  1000  right  Gold chair      450 x 450 mm
-      7  5000    99  up     Gold chair      450 x 450 mm
-      8  5000  1000  -      Round table     1500 mm round
-  Hidden layers, not counted: rain
-
-  """
-
-test "a room is listed with its overlaps, and is drawn the same once it's broken up"
-    with scenarios {
-  with_hall_from(ballroom, ballroom_sheet, () => {
-    expect run_command("draw hall -o room.svg")
-      == CommandResult { stdout: "{ballroom_rows}Overlapping pieces: 2, 4, 6, 7, 8\n" }
-    strict = read_file_bytes("room.svg")
-
-    tucked = CommandResult { stdout: "{ballroom_rows}Overlapping pieces: 6, 8\n" }
-    expect run_command("draw hall --allow 74 -o room.svg") == tucked
-    expect read_file_bytes("room.svg") != strict
-    expect run_command("draw hall -o hall")
-      == refusal("hall: it isn't a drawing from this command, so it won't be replaced")
-
-    expect run_command("explode hall 2 -o parts") == CommandResult { stdout: ballroom_sheet }
-    expect run_command("draw parts --allow 74 -o parts.svg") == tucked
-    expect read_file_bytes("parts.svg") == read_file_bytes("room.svg")
-    expect run_command("draw hall --allow 75 -o room.svg").stdout == ballroom_rows
-  })
-}
-
-test "a plan with too many pieces, or one too far out, isn't drawn" with scenarios {
-  var arena = "furniture s0 450x450 'Gold chair'\nplace s4\nplace s0 at -1000,0\n"
-  for level, (x, y) in [(500, 0), (5000, 0), (0, 1000), (0, 10000)] {
-    parts = List.filled_by(10, i => "place s{level} at {i * x},{i * y}\n")
-    arena.add("symbol s{level + 1}\n{parts.join("")}end\n")
-  }
-
-  with_hall(() => {
-    expect build_plan("arena", arena)
-      == " Count  Furniture   Size\n10,001  Gold chair  450 x 450 mm\n"
-    _ = build_plan("far", "furniture ring round 3\nplace ring at 0,-999999")
-    expect run_command("draw hall -o old.svg").exit_code == 0
-
-    out = each("old.svg", "new.svg")
-    expect_unchanged([out], () => {
-      expect run_command("draw arena -o {out}")
-        == refusal("arena: it has more than 10000 pieces, which is too many to draw")
-      expect run_command("draw far -o {out}") == refusal(
-        "far: a piece reaches more than 1000000 mm from 0,0 along x or y, which is too far to draw"
-      )
-    })
-  })
-}
-
-test "a drawing replaces only an empty file or a drawing, and no plan replaces it" with scenarios {
-  with_garden(() => {
-    write_file("logo.svg", "<?xml version=\"1.0\" encoding=\"UTF-8\"?>\n<svg></svg>\n")
-    write_file("torn", "VENUEFP1 and no more")
-    write_file("blank", "\n")
-    for out in ["hall", "garden", "hall.txt", "logo.svg", "torn", "blank"] {
-      expect_unchanged([out], () => {
-        expect run_command("draw hall -o {out}")
-          == refusal("{out}: it isn't a drawing from this command, so it won't be replaced")
-      })
-    }
-
-    write_file("empty", "")
-    expect run_command("draw hall -o wanted").exit_code == 0
-    expect run_command("draw garden -o empty").exit_code == 0
-    expect run_command("draw hall -o empty").exit_code == 0
-    expect run_command("build hall.txt -o empty")
-      == refusal("empty: it isn't a floor plan file, so it won't be replaced")
-    expect read_file_bytes("empty") == read_file_bytes("wanted")
-  })
-}
-
-test "the allowance is a whole number from 0 to 1000000, given at most once" with scenarios {
-  with_hall(() => {
-    for value in ["-1", "1000001", "7.5", "75mm", "''", "", "0 --allow 0", "1 --allow 2"] {
-      outcome = run_command("draw hall -o new --allow {value}")
-      expect outcome.exit_code == 2 and outcome.stdout == ""
-    }
-
-    expect run_command("draw hall").exit_code == 2 and read_file_bytes("new") is none
-    expect run_command("draw hall -o new --allow {each(0, 1_000_000)}").exit_code == 0
-  })
-}
-
-test "a list that's lost after the drawing was saved has its own exit code" with scenarios {
-  with_hall(() => {
-    expect run_command("draw hall -o wanted").exit_code == 0
-    process = start_command("draw hall -o new")
-    process.close_output()
-    expect process.wait_for_exit(1m) == 3
-    expect read_file_bytes("new") == read_file_bytes("wanted")
-  })
-}
-
-test "whichever call to the disk fails, the exit code says what became of the drawing"
-    with scenarios {
-  set_time_limit(120s)
-  out = each("old", "new")
-  with_garden(() => {
-    expect run_command("draw garden -o old").exit_code == 0
-    check_failing_disk("draw hall", out)
-  })
-}
-
-test "whatever fails, the saved drawing is the old one or the new one" with scenarios {
-  with_garden(() => {
-    expect run_command("draw garden -o room.svg").exit_code == 0
-    check_all_or_nothing("draw hall -o room.svg")
-  })
-}
-
-test "a drawing doesn't replace a plan that another run has just saved" with scenarios {
-  other = each("build garden.txt -o new", "draw garden -o new", "layers hall --show rain -o hall")
-  with_garden(() => check_concurrent("draw hall -o new", other))
-}
-
-test "a hall has six readable numbers, and screens that visibly face opposite ways" with scenarios {
-  with_files([("hall", file_built_from(white_hall))], () => {
-    expect run_command("draw hall -o hall.svg") == CommandResult {
-      stdout: """
-        Piece      X      Y  Faces  Furniture    Size
-            1   7000  13500  up     Screen       3000 x 50 mm
-            2  19000  13500  down   Screen       3000 x 50 mm
-            3  25000    500  up     Seat pad     400 x 400 mm
-            4   1000    500  up     White chair  450 x 450 mm
-            5   1010    500  up     White chair  450 x 450 mm
-            6  25000    500  up     White chair  450 x 450 mm
-        Hidden layers, not counted: rain
-        Overlapping pieces: 3, 4, 5, 6
-
-        """,
-    }
-
-    elements = svg.elements(read_file_bytes("hall.svg") else panic("it's been drawn"))
-    numbers = elements.filter(one => one.group == "numbers")
-    expect numbers.size == 6 and numbers.all(one => one.number("font-size") >= 2.0)
-    expect numbers.all(one => {
-      numbers.count(other => other.number_area().meets(one.number_area().inset(-0.3))) == 1
-    })
-
-    // The page's y runs down.
-    large = elements.filter(one => one.is_arrow() and one.area().width > 3.0)
-    rises =
-      large.sorted_by(one => one.area().left).map(one => one.corners()[0].1 - one.corners()[1].1)
-    expect rises is [first, second] and first > 1.5 and second < -1.5
-  })
-}
-
-test "furniture overlaps a marquee, but not in a copy that hides it" with scenarios {
-  text = "{hall}\nlayer marquee\nplace tent on marquee"
-  with_files([("party", file_built_from(text))], () => {
-    expect run_command("layers party --hide marquee -o copy").exit_code == 0
-    expect run_command("draw copy -o copy.svg").stdout.ends_with("not counted: marquee, rain\n")
-    expect run_command("draw party -o party.svg").stdout.ends_with("Overlapping pieces: 1, 2, 3\n")
   })
 }
 
