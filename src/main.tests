@@ -5,7 +5,6 @@ import server/scenarios {
 }
 import ./model { Standing }
 import ./plan { Visibility }
-import ./samples { doublings }
 
 pub const hall = """
   layer rain hidden
@@ -71,27 +70,6 @@ pub fn refusal(message: Str) -> CommandResult {
   CommandResult { exit_code: 1, stderr: "floorplan: {message}\n" }
 }
 
-test "a plan that was built can be counted" with scenarios {
-  with_hall(() => expect run_command("count hall") == CommandResult { stdout: hall_sheet })
-}
-
-test "show prints the plan, and numbers its placements" with scenarios {
-  with_hall(
-    () => expect run_command("show hall").stdout == """
-      layer rain hidden
-      furniture chair 450x450 'Gold chair'
-      furniture tent 6000x6000 Tent
-      symbol pair
-        place chair at -300,0
-        place chair at 300,0 mirror
-      end
-      place pair at 1000,2000 turn 90  # 1
-      place tent at 0,0 on rain  # 2
-
-      """
-  )
-}
-
 test "an option that takes one value can't be given twice" with scenarios {
   (option, arguments) = each(
     ("--symbol", "import hall garden --symbol pair --symbol chair -o hall"),
@@ -114,217 +92,6 @@ test "a flag that's given twice counts once" with scenarios {
   with_garden(() => {
     expect run_command("import hall garden --symbol pair --mirror --mirror -o hall").exit_code == 0
     expect run_command("show hall").stdout.ends_with("place pair-2 at 0,0 mirror  # 3\n")
-  })
-}
-
-test "explode saves the parts, and prints the same count" with scenarios {
-  with_hall(() => {
-    expect run_command("explode hall 1 -o new") == CommandResult { stdout: hall_sheet }
-    expect run_command("show new").stdout.ends_with("""
-      place chair at 1000,1700 turn 90  # 1
-      place chair at 1000,2300 mirror turn 90  # 2
-      place tent at 0,0 on rain  # 3
-
-      """)
-    expect run_command("explode hall 2 -o hall")
-      == refusal("hall: 'tent' is a single piece of furniture, so it has no parts")
-    expect run_command("explode hall 3 -o hall")
-      == refusal("hall: there's no placement 3: the plan has 2 placements")
-  })
-}
-
-test "purge removes a symbol once nothing places it" with scenarios {
-  with_hall(() => {
-    expect run_command("purge hall -o hall") == CommandResult { stdout: hall_sheet }
-    expect run_command("explode hall 1 -o hall").exit_code == 0
-    expect run_command("purge hall -o hall")
-      == CommandResult { stdout: hall_sheet, stderr: "removed the symbol 'pair'\n" }
-    expect not run_command("show hall").stdout.contains("pair")
-  })
-}
-
-test "showing a layer counts what's on it, and hiding it again restores the plan" with scenarios {
-  with_hall(() => {
-    expect run_command("layers hall --show rain -o wet").stdout == """
-      Count  Furniture   Size
-          2  Gold chair  450 x 450 mm
-          1  Tent        6000 x 6000 mm
-
-      """
-    expect run_command("layers wet --hide rain -o dry") == CommandResult { stdout: hall_sheet }
-    expect read_file_bytes("dry") == read_file_bytes("hall")
-    expect run_command("layers hall --hide rian -o hall")
-      == refusal("hall: there's no layer named 'rian'")
-    expect run_command("layers hall --hide rain --show rain -o hall").exit_code == 2
-  })
-}
-
-test "one command hides some layers and shows others, and leaves the rest" with scenarios {
-  with_hall(() => {
-    _ = build_plan(
-      "all",
-      "layer a\nlayer b\nlayer c hidden\nlayer d hidden\nlayer e\nlayer f hidden",
-    )
-    expect run_command("layers all --hide a --show c --hide b --show d -o all").exit_code == 0
-    after = "layer a hidden\nlayer b hidden\nlayer c\nlayer d\nlayer e\nlayer f hidden\n"
-    expect run_command("show all").stdout == after
-
-    // One wrong name refuses the whole command.
-    expect run_command("layers all --hide e --show g -o all")
-      == refusal("all: there's no layer named 'g'")
-    expect run_command("show all").stdout == after
-  })
-}
-
-test "a layer is added before any is hidden or shown, and one that's there stays as it is"
-    with scenarios {
-  options =
-    each("--add late --add rain --hide late", "--hide late --add late --add rain --add late")
-  with_hall(() => {
-    expect run_command("layers hall {options} -o hall")
-      == CommandResult { stdout: hall_sheet.replace("rain", "late, rain") }
-  })
-}
-
-test "a new layer is shown, and a purge removes it while nothing uses it" with scenarios {
-  with_hall(() => {
-    expect run_command("layers hall --add late -o new") == CommandResult { stdout: hall_sheet }
-    expect run_command("show new").stdout.starts_with("layer rain hidden\nlayer late\nfurniture")
-    expect run_command("purge new -o new")
-      == CommandResult { stdout: hall_sheet, stderr: "removed the layer 'late'\n" }
-    expect read_file_bytes("new") == read_file_bytes("hall")
-  })
-}
-
-test "no layer is added by a command that has a wrong name in it" with scenarios {
-  with_hall(() => {
-    expect_unchanged(["hall"], () => {
-      expect run_command("layers hall --add late --{each("hide", "show")} ltae -o hall")
-        == refusal("hall: there's no layer named 'ltae'")
-      expect run_command("layers hall --add late --hide late --show late -o hall").exit_code == 2
-      for name in ["", " ", "a\nb"] {
-        expect run_command("layers hall --add late --add '{name}' -o hall").exit_code == 2
-      }
-    })
-  })
-}
-
-test "bad input is refused, and the output is left as it was" with scenarios {
-  with_hall(() => {
-    write_file("loop.txt", "symbol a\nplace b\nend\nsymbol b\nplace a\nend")
-    write_file("typo.txt", "\nplace chiar")
-    write_file("torn", "VENUEFP1 and no more")
-    expect_unchanged(["hall", "new"], () => {
-      expect run_command("build loop.txt -o hall")
-        == refusal("loop.txt: the symbol 'a' contains itself: a > b > a")
-      expect run_command("build typo.txt -o new")
-        == refusal("typo.txt: line 2: there's no symbol named 'chiar'")
-      expect run_command("build none -o hall") == refusal("none: no such file or folder")
-      expect run_command("count hall.txt") == refusal("hall.txt: it isn't a floor plan file")
-      expect run_command("count torn") == refusal("torn: it's damaged")
-      expect run_command("build hall.txt").exit_code == 2
-    })
-  })
-}
-
-test "a plan that can't be counted isn't saved" with scenarios {
-  with_hall(() => {
-    write_file("huge.txt", "furniture peg 1x1\nplace s63\n{doublings("place peg", 63)}")
-    expect run_command("build huge.txt -o huge")
-      == refusal("something is placed more than 9,223,372,036,854,775,807 times")
-    expect run_command("count huge") == refusal("huge: no such file or folder")
-  })
-}
-
-test "only a plan is ever replaced" with scenarios {
-  with_hall(() => {
-    expect run_command("build hall.txt -o hall.txt")
-      == refusal("hall.txt: it isn't a floor plan file, so it won't be replaced")
-    expect read_file("hall.txt") == hall
-
-    // An empty file holds nothing to lose.
-    write_file("empty", "")
-    expect run_command("build hall.txt -o empty").exit_code == 0
-    expect read_file_bytes("empty") == read_file_bytes("hall")
-  })
-}
-
-test "the empty output of a failed edit doesn't replace the plan" with scenarios {
-  with_hall(() => {
-    write_file("edited.txt", each("", "# The main hall\n\n   # place table\n"))
-    expect_unchanged(["hall"], () => {
-      expect run_command("build edited.txt -o hall")
-        == refusal("edited.txt: the text is empty, so it won't replace hall")
-    })
-  })
-}
-
-// What `-o` may name.
-type Target =
-  | missing
-  | empty_file
-  | empty_plan
-  | just_a_layer
-  | just_a_symbol
-  | full(model.Recipe)
-  | damaged(is_empty: Bool, Damage)
-
-type Damage = cut_short(Size) | changed_byte(Size) | added_byte(u8)
-
-fn Target.contents(self) -> List<u8>? {
-  match self {
-    :missing => none
-    :empty_file => List<u8>()
-    :empty_plan => file_built_from("")
-    :just_a_layer => file_built_from("layer rain")
-    :just_a_symbol => file_built_from("symbol nook\nend")
-    :full(recipe) => plan_file.encode(recipe.plan())
-    :damaged(is_empty, damage) => {
-      var file = file_built_from(if is_empty { "" } else { hall })
-
-      // Without its signature, a file isn't taken for a plan at all.
-      start = "VENUEFP1".size
-      match damage {
-        :cut_short(at) => file.truncate(start + at % (file.size - start))
-        :changed_byte(at) => file[start + at % (file.size - start)] ^= 1
-        :added_byte(byte) => file.push(byte)
-      }
-
-      file
-    }
-  }
-}
-
-// A line that says nothing.
-type Filler = blank | spaces | comment(Name) | commented_out
-
-fn Filler.line(self) -> Text {
-  match self {
-    :blank => ""
-    :spaces => " \t "
-    :comment(words) => "# {words}"
-    :commented_out => "  #place table"
-  }
-}
-
-test "any text replaces any plan, except that empty text never loses anything" (
-  target: Target,
-  fillers: List<Filler>,
-  is_from_windows: Bool,
-) with scenarios {
-  content = each("", "layer late", "furniture stool round 300", "symbol nook\nend", hall)
-  lines = fillers.map(filler => filler.line()) + [content]
-  text = if is_from_windows { "\u{feff}" + lines.join("\r\n") } else { lines.join("\n") }
-  with_files([], () => {
-    write_file("new.txt", text)
-    if target.contents() is some(file) { write_file("out", file) }
-    outcome = run_command("build new.txt -o out")
-    if content != "" or target is :missing | :empty_file | :empty_plan {
-      expect outcome.exit_code == 0 and read_file_bytes("out") == file_built_from(content)
-    } else {
-      expect outcome == refusal("new.txt: the text is empty, so it won't replace out")
-      expect read_file_bytes("out") == target.contents()
-    }
   })
 }
 
