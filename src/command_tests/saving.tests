@@ -4,7 +4,7 @@ import server/scenarios {
   CommandResult, check_all_or_nothing, check_concurrent, read_file_bytes, run_command,
   start_command, write_file,
 }
-import /src/main { build_plan, refusal, with_garden, with_hall }
+import /src/main { build_plan, with_garden, with_hall }
 
 test "a count that's lost after the plan was saved has its own exit code" with scenarios {
   with_hall(() => {
