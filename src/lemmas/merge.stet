@@ -1,5 +1,5 @@
-// Why an import's count adds up, and why an arrangement that's imported again finds the symbols
-// that it became the first time.
+// Why an import's count adds up, why each symbol that it adds keeps its claims true, and why an
+// arrangement that's imported again finds the symbols that it became the first time.
 part of merge
 
 proof fn has_joint_settings(counted: Plan, floor: Plan, other: Plan, piece: Piece) {
@@ -38,6 +38,26 @@ spec fn are_not_named_after(
 ) -> Bool {
   every each in start..symbols.size {
     every id in their_start..theirs.size { rank(symbols[each].name, theirs, id) == 2 }
+  }
+}
+
+proof fn one_more_without_match(
+  ours: [Symbol],
+  before: [Symbol],
+  after: [Symbol],
+  theirs: [Symbol],
+  id: Int,
+) {
+  require adds_no_match(ours, before), before.is_prefix_of(after), after.size == before.size + 1
+  require are_same(theirs, id, after, before.size), is_best_match(ours, theirs, id, none)
+  claim adds_no_match(ours, after)
+
+  prove every added in ours.size..after.size {
+    every each in 0..ours.size { not are_same(after, added, ours, each) }
+  } by {
+    if added == before.size and are_same(after, added, ours, each) {
+      contents.transitive(theirs, id, after, added, ours, each)
+    }
   }
 }
 
