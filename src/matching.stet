@@ -63,9 +63,13 @@ pub spec fn is_best_match(ours: [Symbol], theirs: [Symbol], id: Int, chosen: Siz
 
 // How well one of our names suits their symbol `id`. The lowest is best.
 pub spec fn rank(name: Name, theirs: [Symbol], id: Int) -> Int {
-  if name == theirs[id].name { return 0 }
+  if name == theirs[id].name { 0 } else if is_named_after(name, theirs, id) { 1 } else { 2 }
+}
+
+// Whether this is the name of their symbol `id`, or one that a clash could have given it.
+pub spec fn is_named_after(name: Name, theirs: [Symbol], id: Int) -> Bool {
   is_theirs = any symbol in theirs { symbol.name == name }
-  if is_numbered(name, theirs[id].name) and not is_theirs { 1 } else { 2 }
+  name == theirs[id].name or (is_numbered(name, theirs[id].name) and not is_theirs)
 }
 
 // Whether the name is BASE-2, BASE-3 or so on.

@@ -5,7 +5,7 @@ import ./contents { are_same }
 import ./copying { is_faithful }
 import ./geometry { Pose }
 import ./layout { Search, found_among, found_on_floor, is_visible, needed, origin, search_for }
-import ./matching { is_best_match, rank }
+import ./matching { is_best_match, is_named_after }
 import ./nesting
 import ./plan { Name, Piece, Placement, Plan, Symbol, Visibility, has_distinct_names, is_ordered }
 

@@ -37,7 +37,7 @@ spec fn are_not_named_after(
   their_start: Size,
 ) -> Bool {
   every each in start..symbols.size {
-    every id in their_start..theirs.size { rank(symbols[each].name, theirs, id) == 2 }
+    every id in their_start..theirs.size { not is_named_after(symbols[each].name, theirs, id) }
   }
 }
 
@@ -72,7 +72,7 @@ proof fn one_more_chosen(
 ) {
   require has_distinct_names(theirs), id < theirs.size, is_best_match(ours, theirs, id, none)
   require ours.size <= before.size, before.is_prefix_of(after), after.size == before.size + 1
-  require rank(after[before.size].name, theirs, id) < 2
+  require is_named_after(after[before.size].name, theirs, id)
   require are_chosen(ours, before, theirs, earlier_ids, id)
   require are_not_named_after(before, ours.size, theirs, id)
   require id < new_ids.size, new_ids[id] == before.size

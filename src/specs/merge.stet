@@ -62,7 +62,7 @@ pub spec fn is_chosen(
   is_best_match(before, theirs, id, none)
     and chosen < after.size
     and every each in before.size..after.size {
-      (rank(after[each].name, theirs, id) < 2) == (each == chosen)
+      is_named_after(after[each].name, theirs, id) == (each == chosen)
     }
 }
 
