@@ -86,14 +86,7 @@ pub fn merge(floor: Plan, other: Plan, request: Request) -> Merged {
     every name, visibility in floor.layers { result.floor.layers.get(name) == visibility }
   }
 
-  // No layer is made up.
-  claim if succeeds {
-    every name: Name {
-      if result.floor.layers.has(name) { floor.layers.has(name) or other.layers.has(name) }
-    }
-  }
-
-  // A layer that's new comes with the other plan's setting.
+  // No layer is made up: one that's new is the other plan's, and comes with that plan's setting.
   claim if succeeds {
     every name: Name {
       if result.floor.layers.has(name) and not floor.layers.has(name) {
