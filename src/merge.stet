@@ -1,4 +1,5 @@
-// Imports an arrangement from another plan.
+// Imports an arrangement from another plan. The four steps of `merge` follow its claims, whose
+// terms are defined in specs/merge.stet.
 part specs/merge, lemmas/merge
 
 import ./contents { are_same }
@@ -106,41 +107,25 @@ pub fn merge(floor: Plan, other: Plan, request: Request) -> Merged {
     has_joint_settings(floor, floor, other, piece)
   }
 
+  // 1. Check the request, and find the arrangement and the symbols that it uses.
   for name in request.layers {
     if not floor.layers.has(name) and not other.layers.has(name) { fail NoSuchLayer { name } }
   }
 
   chosen = arrangement(other, request.symbol)
   is_used = copying.used_by(other.symbols, chosen)
+
+  // 2. Merge each of those symbols with one of ours, or else add it.
   var symbols = copy floor.symbols, notes = List<Text>()
   new_ids = add_symbols(edit symbols, other.symbols, is_used, edit notes)
+
+  // 3. Place the arrangement where it was asked for, with the symbols that it has here.
   prove every placement in chosen { new_ids.get(placement.symbol) is some(some(_)) }
   copies = plan.renumbered(chosen, new_ids)
   added = nesting.lift(copies, request.pose, request.layers)
+  proof floor_gains_the_arrangement(floor, other, request, chosen, new_ids, symbols, copies, added)
 
-  prove every search: Search {
-    found_among(symbols, floor.placements + added, origin(), search)
-      == found_on_floor(floor, search) + requested(other, request, search)
-  } by {
-    layout.placements_ignore_later_symbols(
-      floor.symbols,
-      symbols,
-      floor.placements,
-      origin(),
-      search,
-    )
-    nesting.lifted_stay_put(symbols, copies, request.pose, request.layers, added, search)
-    copying.renumbered_stay_put(
-      other.symbols,
-      chosen,
-      new_ids,
-      symbols,
-      copies,
-      request.pose.frame(),
-      search,
-    )
-  }
-
+  // 4. Add the layers that it's on.
   wanted = copying.layers_used_by(other.symbols, is_used, added)
   layers = merge_layers(floor.layers, other.layers, wanted.keys().sorted(), edit notes)
   proof copying.defines_those_used(other.symbols, is_used, layers)
@@ -149,6 +134,7 @@ pub fn merge(floor: Plan, other: Plan, request: Request) -> Merged {
   Merged { floor: Plan.new(layers, symbols, floor.placements + added), notes }
 }
 
+// The placements to import: all of the other plan's, or one of the named symbol.
 fn arrangement(other: Plan, symbol: Name?) -> List<Placement> {
   name = symbol else return other.placements
   id = other.symbols.find_where(each => each.name == name) else fail NoSuchSymbol { name }

@@ -16,6 +16,50 @@ proof fn has_joint_settings(counted: Plan, floor: Plan, other: Plan, piece: Piec
   layout.other_layers_are_ignored(counted, search_for(counted, piece), joint)
 }
 
+// `chosen` is the arrangement, `copies` is the same with our symbols, and `added` is where it ends
+// up.
+proof fn floor_gains_the_arrangement(
+  floor: Plan,
+  other: Plan,
+  request: Request,
+  chosen: [Placement],
+  new_ids: [Size?],
+  symbols: [Symbol],
+  copies: [Placement],
+  added: [Placement],
+) {
+  require floor.symbols.is_prefix_of(symbols), is_faithful(other.symbols, new_ids, symbols)
+  require plan.are_renumbered(chosen, new_ids, copies)
+  require nesting.are_lifted(copies, request.pose, request.layers, added)
+  claim every search: Search {
+    found_among(symbols, floor.placements + added, origin(), search)
+      == found_on_floor(floor, search)
+        + if is_visible(request.layers, search.layers) {
+          found_among(other.symbols, chosen, request.pose.frame(), search)
+        } else {
+          0
+        }
+  } by {
+    layout.placements_ignore_later_symbols(
+      floor.symbols,
+      symbols,
+      floor.placements,
+      origin(),
+      search,
+    )
+    nesting.lifted_stay_put(symbols, copies, request.pose, request.layers, added, search)
+    copying.renumbered_stay_put(
+      other.symbols,
+      chosen,
+      new_ids,
+      symbols,
+      copies,
+      request.pose.frame(),
+      search,
+    )
+  }
+}
+
 // Whether each of their symbols before `end` that has a new id was given the right one.
 spec fn are_chosen(
   ours: [Symbol],
