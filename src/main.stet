@@ -1,92 +1,21 @@
-// The command line, and all reading and writing of files.
+// Runs the commands, and does all reading and writing of files.
 import cli
 import io
 import system
+import ./command_line { Command, Draw, Import, LayerChanges }
 import ./drawing
 import ./explode
-import ./geometry { Pose, Turns }
+import ./geometry { Pose }
 import ./layers
 import ./listing
 import ./merge
-import ./overlap { Allowance }
-import ./plan { Name, Plan }
+import ./plan { Plan }
 import ./plan_file
 import ./purge
 import ./room { Room }
 import ./sheet
 import ./source
 import ./swapping
-
-// Builds and merges venue floor plans, and counts their furniture for the setup crew.
-type Command =
-  | build(text: cli.File, Output)  // make a plan from its description in text
-  | merge(plan: cli.File, other: cli.File, Import)  // add an arrangement from another plan
-  | explode(plan: cli.File, number: Int, Output)  // break a placement into its parts
-  | swap(plan: cli.File, old: Text, new: Text, Output)  // place NEW wherever OLD is placed
-  | purge(plan: cli.File, Output)  // remove unused symbols and layers
-  | layers(plan: cli.File, LayerChanges)  // add, hide or show layers
-  | count(plan: cli.File)  // print a plan's furniture count
-  | show(plan: cli.File)  // print a plan as text, with the numbers of its placements
-  | draw(plan: cli.File, Draw)  // draw a plan for the crew, and list its pieces and overlaps
-
-data Output {
-  out: cli.File,  // where to save the new plan
-}
-
-data Import {
-  out: cli.File,   // where to save the new plan
-  symbol: Name?,   // place just this symbol, and not all that the other plan places
-  mirror: Bool,    // mirror it left to right
-  turn: Angle?,    // then turn it counterclockwise
-  at: Position?,   // then shift it, in millimeters
-  on: List<Name>,  // put it on this layer too
-}
-
-data LayerChanges {
-  out: cli.File,     // where to save the new plan
-  add: List<Name>,   // a layer to add, before any are hidden or shown
-  hide: List<Name>,  // a layer to hide
-  show: List<Name>,  // a layer to show
-} where not hide.any(name => show.has(name)), "a layer can't be both hidden and shown"
-
-data Draw {
-  out: cli.File,         // where to save the drawing, as SVG
-  allow: Allowance = 0,  // how many millimeters pieces may overlap without a warning
-}
-
-Command is cli.Cli { merge as "import" }
-Draw is cli.Cli { out as "-o --out FILE", allow as "--allow MM" }
-Output is cli.Cli { out as "-o --out FILE" }
-
-LayerChanges is cli.Cli {
-  out as "-o --out FILE", add as "--add LAYER", hide as "--hide LAYER", show as "--show LAYER"
-}
-
-Import is cli.Cli {
-  out as "-o --out FILE"
-  symbol as "--symbol NAME"
-  turn as "--turn DEGREES"
-  at as "--at X,Y"
-  on as "--on LAYER"
-}
-
-data Angle { turns: Turns }
-
-Angle is Shown, FromText {
-  misfit = source.turn_rule
-  fn text(self) -> Text { "{@turns * 90}" }
-  fn read(text: Str) -> Angle? { Angle { turns: try source.parse_turns(text) } }
-}
-
-data Position { x: Int, y: Int }
-
-Position is Shown, FromText {
-  misfit = source.position_rule
-  fn text(self) -> Text { "{@x},{@y}" }
-  fn read(text: Str) -> Position? {
-    source.parse_position(text).map(((x, y)) => Position { x, y })
-  }
-}
 
 // A new plan, and what the user should know about how it was made.
 data Outcome { floor: Plan, notes: List<Text> = [] }
