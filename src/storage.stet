@@ -1,7 +1,9 @@
 // Reads the commands' inputs, saves their files safely and prints their results.
 part of main
 
-import io
+import ./plan { Plan }
+import ./plan_file
+import ./sheet
 
 // A plan that `produce`'s closure reads. That may be called twice, so a plan that comes from a pipe
 // is read beforehand. One in a file is read each time, since another run may have just changed it.
@@ -40,6 +42,12 @@ fn print(text: Str) {
 
 // A new plan, and what the user should know about how it was made.
 data Outcome { floor: Plan, notes: List<Text> = [] }
+
+// Saves what `change` makes of the plan in `file`, and prints its count.
+fn change_plan(file: cli.File, out: cli.File, change: readonly fn(Plan) -> Outcome fails Failure) {
+  input = Input(file)
+  save(out, _ => change(input.plan()))
+}
 
 // Saves the plan that `make` returns, and prints its count.
 fn save(out: cli.File, make: readonly fn([u8]?) -> Outcome fails Failure) {
