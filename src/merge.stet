@@ -18,12 +18,6 @@ pub data Request {
 
 pub data Merged { floor: Plan, notes: List<Text> }
 
-pub data NoSuchSymbol { name: Name }
-
-pub NoSuchSymbol is Shown {
-  fn text(self) -> Text { "there's no symbol named '{@name}'" }
-}
-
 pub data NoSuchLayer { name: Name }
 
 pub NoSuchLayer is Shown {
@@ -137,8 +131,7 @@ pub fn merge(floor: Plan, other: Plan, request: Request) -> Merged {
 // The placements to import: all of the other plan's, or one of the named symbol.
 fn arrangement(other: Plan, symbol: Name?) -> List<Placement> {
   name = symbol else return other.placements
-  id = other.symbols.find_where(each => each.name == name) else fail NoSuchSymbol { name }
-  [Placement { symbol: id }]
+  [Placement { symbol: other.id_of(name) }]
 }
 
 // Adds each of their used symbols that has no match, and returns where all of those used are now.

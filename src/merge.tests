@@ -2,6 +2,7 @@ import ./count
 import ./draft { Draft }
 import ./layers { add }
 import ./model
+import ./plan { NoSuchSymbol }
 import ./plan_file
 import ./purge
 import ./source

@@ -139,3 +139,14 @@ pub fn Plan.new(
 pub fn Plan.is_empty(self) -> Bool {
   @layers.is_empty() and @symbols.is_empty() and @placements.is_empty()
 }
+
+pub data NoSuchSymbol { name: Text }
+
+pub NoSuchSymbol is Shown {
+  fn text(self) -> Text { "there's no symbol named '{@name}'" }
+}
+
+// The position of the symbol that has this name.
+pub fn Plan.id_of(self, name: Str) -> Size {
+  @symbols.find_where(symbol => symbol.name == name) else fail NoSuchSymbol { name }
+}

@@ -7,15 +7,11 @@ import ./geometry { Frame }
 import ./layout { Search, found_among, found_at, found_in, found_on_floor, is_visible, origin }
 import ./plan { Placement, Plan, Symbol }
 
-pub type Refusal = no_such_symbol(Text) | would_contain_itself(old_name: Text, new_name: Text)
+pub data WouldContainItself { old_name: Text, new_name: Text }
 
-pub Refusal is Shown {
+pub WouldContainItself is Shown {
   fn text(self) -> Text {
-    match self {
-      :no_such_symbol(name) => "there's no symbol named '{name}'"
-      :would_contain_itself(old_name, new_name) =>
-        "'{new_name}' contains '{old_name}', so the swap would make it contain itself"
-    }
+    "'{@new_name}' contains '{@old_name}', so the swap would make it contain itself"
   }
 }
 
@@ -54,8 +50,8 @@ pub fn swap_symbol(floor: Plan, old_name: Str, new_name: Str) -> Plan {
     succeeds and result == floor
   }
 
-  old_id = id_of(floor, old_name)
-  new_id = id_of(floor, new_name)
+  old_id = floor.id_of(old_name)
+  new_id = floor.id_of(new_name)
   symbols = floor.symbols.map(symbol => match symbol.body {
     :furniture(_) => symbol
     :group(parts) => Symbol { ..symbol, body: :group(swapped(parts, old_id, new_id)) }
@@ -65,7 +61,7 @@ pub fn swap_symbol(floor: Plan, old_name: Str, new_name: Str) -> Plan {
   placements = swapped(floor.placements, old_id, new_id)
   Draft { layers: floor.layers, symbols, placements }.to_plan() catch flaw {
     if flaw is not :contains_itself(_) { panic("a swap changes no name or layer") }
-    fail Refusal.would_contain_itself(old_name, new_name)
+    fail WouldContainItself { old_name, new_name }
   }
 }
 
@@ -148,10 +144,6 @@ pub spec fn has_swapped_symbols(
       }
     }
   }
-}
-
-fn id_of(floor: Plan, name: Str) -> Size {
-  floor.symbols.find_where(symbol => symbol.name == name) else fail Refusal.no_such_symbol(name)
 }
 
 fn swapped(placements: [Placement], old_id: Size, new_id: Size) -> List<Placement> {

@@ -1,6 +1,7 @@
 import ./count
 import ./listing
 import ./model
+import ./plan { NoSuchSymbol }
 import ./plan_file
 import ./source
 
@@ -42,7 +43,10 @@ test "a group can be swapped for one of its own parts" {
 
 test "no symbol comes to contain itself, even by a hidden part of one that's never placed" {
   new_name = each("pair", "spare")
-  expect swap_symbol(source.parse(hall), "chair", new_name) fails :would_contain_itself("chair", _)
+  expect swap_symbol(source.parse(hall), "chair", new_name) fails WouldContainItself {
+    old_name: "chair",
+    ..,
+  }
 }
 
 test "with nothing to swap, the plan is as it was" {
@@ -52,9 +56,9 @@ test "with nothing to swap, the plan is as it was" {
 
 test "a missing name is refused, even if there would be nothing to swap" {
   floor = source.parse(hall)
-  expect swap_symbol(floor, "Chair", "stool") fails :no_such_symbol("Chair")
-  expect swap_symbol(floor, "spare", "Chair") fails :no_such_symbol("Chair")
-  expect swap_symbol(floor, "sofa", each("sofa", "bench")) fails :no_such_symbol("sofa")
+  expect swap_symbol(floor, "Chair", "stool") fails NoSuchSymbol { name: "Chair" }
+  expect swap_symbol(floor, "spare", "Chair") fails NoSuchSymbol { name: "Chair" }
+  expect swap_symbol(floor, "sofa", each("sofa", "bench")) fails NoSuchSymbol { name: "sofa" }
 }
 
 test "any swap is the model's, and is what editing the listing would build" (recipe: model.Recipe) {
@@ -63,7 +67,7 @@ test "any swap is the model's, and is what editing the listing would build" (rec
     for new_id, new_symbol in before.symbols {
       (old_name, new_name) = (old_symbol.name, new_symbol.name)
       if model.contains(before.symbols, new_id, old_id) {
-        expect swap_symbol(before, old_name, new_name) fails :would_contain_itself(_, _)
+        expect swap_symbol(before, old_name, new_name) fails WouldContainItself { .. }
         continue
       }
 
