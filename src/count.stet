@@ -104,7 +104,7 @@ fn add_uses(floor: Plan, edit uses_of: List<Int>, placements: [Placement], times
           + times * amount_among(floor, placements[..at], thing)
     }
 
-    if placement.layers.any(layer => floor.layers.get(layer) == :hidden) { continue }
+    if floor.hides(placement) { continue }
     spec before = uses_of
     spec own = Thing.symbol(placement.symbol)
     proof at_least(floor, uses_of, end, own)

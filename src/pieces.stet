@@ -240,7 +240,7 @@ fn branches(floor: Plan, branches_of: [List<Branch>], placements: [Placement]) -
   for at, placement in placements {
     invariant stand_for(floor, kept, placements[..at])
 
-    if placement.layers.any(layer => floor.layers.get(layer) == :hidden) { continue }
+    if floor.hides(placement) { continue }
     whole = Branch { symbol: placement.symbol, pose: placement.pose.widened() }
     if floor.symbols[whole.symbol].body is :group(_) and branches_of[whole.symbol].size <= 1 {
       inside = whole.opened(branches_of)

@@ -140,6 +140,12 @@ pub fn Plan.is_empty(self) -> Bool {
   @layers.is_empty() and @symbols.is_empty() and @placements.is_empty()
 }
 
+// Whether any layer that the placement is on is hidden. The claims use layout.is_visible instead,
+// so that one slip can't change both.
+pub fn Plan.hides(self, placement: Placement) -> Bool {
+  placement.layers.any(layer => @layers.get(layer) == :hidden)
+}
+
 pub data NoSuchSymbol { name: Text }
 
 pub NoSuchSymbol is Shown {
