@@ -162,6 +162,8 @@ fn add_symbols(
   for id, symbol in theirs {
     invariant every each in symbols { taken.has(each.name) }
     invariant copying.have_new_ids(is_used, new_ids, id)
+
+    // Each of their symbols so far has become the one that it has to.
     invariant are_chosen(old symbols, symbols, theirs, new_ids, id)
 
     // A name that's given to one of their symbols can't be mistaken for another's.

@@ -156,8 +156,10 @@ pub proof fn nesting_is_ignored(
       spot: placed.pose.frame(),
     }
 
-    // Both lists have it as often as that search finds it.
+    // Our list has it as often as that search finds it.
     prove ours.count_of(placed) == ours.count(one => search.finds(one.piece, one.pose.frame()))
+
+    // So does theirs.
     prove theirs.count_of(placed) == theirs.count(one => search.finds(one.piece, one.pose.frame()))
   }
 
@@ -202,6 +204,7 @@ fn first_pieces(floor: Plan, most: Size) -> List<(Piece, WidePose)> {
 
   var branches_of = List<List<Branch>>()
   for id, symbol in floor.symbols {
+    // The branches of each symbol so far hold what its parts do.
     invariant branches_of.size == id and are_branches_of(floor, branches_of)
 
     branches_of.push(branches(floor, branches_of, symbol.body.parts()))

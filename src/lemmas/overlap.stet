@@ -267,8 +267,10 @@ proof fn close_enough(x: Int, y: Int, least: Int, length: Int, fineness: Int, pa
   product_grows(squared(least) + 1, squared(fineness), distance, squared(fineness))
   root_grows(parts, least * fineness + radius)
 
-  // The distance is at least (parts - 1) / fineness, and even that much stretches to the radius.
+  // The distance is at least (parts - 1) / fineness.
   product_grows(fineness, length, parts, radius)
+
+  // Even that much stretches to the radius.
   prove radius * parts * fineness <= (parts - 1) * stretch
 
   product_grows(
