@@ -21,6 +21,18 @@ merged 'top' with the matching 'top'
 renamed 'table' to 'table-2'
 END
 
+# The crew gets the count and the list that README.md shows.
+"$PROGRAM" count wedding.plan | diff crew -
+"$PROGRAM" draw wedding.plan -o wedding.svg > list
+[ "$(grep -c ' mm' list)" = 45 ]
+head -n 4 list > top
+diff - top <<END
+Piece      X      Y  Faces  Furniture      Size
+    1   7500  11000  down   Banquet table  1800 x 750 mm
+    2   1900   2000  up     Banquet table  1800 x 750 mm
+    3   3700   2000  up     Banquet table  1800 x 750 mm
+END
+
 # Once both rows are broken up, nothing uses their symbol. The count stays the same throughout.
 "$PROGRAM" explode wedding.plan 2 -o wedding.plan | diff crew -
 "$PROGRAM" explode wedding.plan 1 -o wedding.plan | diff crew -
